@@ -1,0 +1,19 @@
+# Notes
+
+## Open questions
+- **How much does she learn from seeing a patrol?** SPEC.md says that she chooses her route from
+  patrols she has seen. Here one sighting teaches her that person's orders at the time, including
+  the whole loop. She doesn't learn of new orders until she sees that person again.
+- **How does a drill end?** SPEC.md doesn't say. Here it ends when somebody sees her, when the
+  clock runs out or when you call it off.
+- **Which moment "let her through"?** She may cross your sweep often, or never. The replay marks
+  each crossing, and picks out the one at which the fewest cells were striped.
+
+## Rules that must always hold
+1. While she's hidden, the keeper is inside the striped area.
+2. The stripes are exactly the places that she could have reached unseen.
+3. The count on the screen is exactly the number of striped cells on the screen.
+4. She moves one cell at a time, and never through a wall or a closed gate.
+5. A patrol that she hasn't seen makes no difference to her route.
+6. Nothing on the screen gives her away until the drill is over.
+7. The replay shows the path that she really took, and a moment at which she really got through.
