@@ -1,0 +1,21 @@
+// The zoos that can be played.
+
+pub const petting_corner = """
+  ##########################################################
+  ##########################################################
+  ########                                          ########
+  ########  ,,,,,,,,,,,,,,,,,,  ,,,,,,,,,,,,,,,,,,  ########
+  ####      ,,,,,,,,,,,,,,,,,,  ,,,,,,,,,,,,,,,,,,      ####
+  ####  ##  ,,,,,GOATS,,,,,,,,[],,,,,,RABBITS,,,,,  ##  ####
+  ########  ,,,,,,,,,,,,,,          ,,,,,,,,,,,,,,  ########
+  ########  ,,,,,,,,,,,,,,  ~~~~~~  ,,,,,,,,,,,,,,  ########
+  ########        []        ~~~~~~        []        ########
+  ########  ,,,,,,,,,,,,,,  ~~~~~~  ,,,,,,,,,,,,,,  ########
+  ########  ,,,,,,,,,,,,,,          ,,,,,,,,,,,,,,  ########
+  ####  ##  ,,,,ALPACAS,,,,,,,  ,,,,,,,PONIES,,,,,  ##  ####
+  ####      ,,,,,,,,,,,,,,,,,,  ,,,,,,,,,,,,,,,,,,      ####
+  ########  ,,,,,,,,,,,,,,,,,,  ,,,,,,,,,,,,,,,,,,  ########
+  ########            []              []            ########
+  ##########################  @@  ##########################
+  ##########################################################
+  """
