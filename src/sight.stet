@@ -1,0 +1,37 @@
+// What can be seen from where.
+import ./grid { Cell, Layer, cell_count, column_of, row_of }
+import ./zoo { Zoo }
+
+// Whether `to` is in a circle of this radius around `from`. The radius is taken to the far side of
+// a cell, which makes small circles rounder.
+pub fn is_within(from: Cell, to: Cell, radius: Int) -> Bool {
+  across = column_of(to) - column_of(from)
+  down = row_of(to) - row_of(from)
+  across * across + down * down <= radius * (radius + 1)
+}
+
+// Whether nothing blocks the cells after `from` on a straight line to `to`.
+fn is_line_clear(zoo: Zoo, from: Cell, to: Cell) -> Bool {
+  across = column_of(to) - column_of(from)
+  down = row_of(to) - row_of(from)
+  length = max(across.abs(), down.abs())
+  for step in 1..=length {
+    column = column_of(from) + (2 * across * step + length).floor_div(2 * length)
+    row = row_of(from) + (2 * down * step + length).floor_div(2 * length)
+    if zoo.ground[grid.cell_at(column, row)].blocks_sight { return false }
+  }
+
+  true
+}
+
+// Whether somebody who stands at `from` and can see this far sees `to`.
+pub fn can_see(zoo: Zoo, from: Cell, to: Cell, radius: Int) -> Bool {
+  is_within(from, to, radius) and is_line_clear(zoo, from, to)
+}
+
+// Adds all that can be seen from one cell to `watched`.
+pub fn watch(edit watched: Layer, zoo: Zoo, from: Cell, radius: Int) {
+  for cell in 0..cell_count {
+    if can_see(zoo, from, cell, radius) { watched[cell] = true }
+  }
+}
