@@ -1,5 +1,5 @@
 // The parts of a zoo that never change: its walls, paths and gateways.
-import ./grid { Cell, cell_count }
+import ./grid { Cell, Layer, cell_count }
 
 // Hedges, pens and ponds are all walls. Gates are barred, so even a closed one can be seen through.
 pub table Ground | is_wall: Bool | blocks_sight: Bool {
@@ -46,6 +46,17 @@ pub fn Zoo.new(drawing: Str) -> Zoo {
 }
 
 pub fn Zoo.is_wall(self, cell: Cell) -> Bool { @ground[cell].is_wall }
+
+// Whether somebody who has no keys can stand on this cell, when the gates in `closed` are closed.
+pub spec fn is_open(zoo: Zoo, closed: Layer, cell: Cell) -> Bool {
+  zoo.ground[cell] is :path | :gateway and not closed[cell]
+}
+
+pub fn Zoo.admits(self, closed: Layer, cell: Cell) -> Bool {
+  claim result == is_open(self, closed, cell)
+
+  not @is_wall(cell) and not closed[cell]
+}
 
 test "a drawing has two characters for each cell" {
   zoo = Zoo.new("##@@  []~~OX")
