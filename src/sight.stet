@@ -1,5 +1,5 @@
 // What can be seen from where.
-import ./grid { Cell, Layer, cell_count, column_of, row_of }
+import ./grid { Cell, column_of, row_of }
 import ./zoo { Zoo }
 
 // Whether `to` is in a circle of this radius around `from`. The radius is taken to the far side of
@@ -27,11 +27,4 @@ fn is_line_clear(zoo: Zoo, from: Cell, to: Cell) -> Bool {
 // Whether somebody who stands at `from` and can see this far sees `to`.
 pub fn can_see(zoo: Zoo, from: Cell, to: Cell, radius: Int) -> Bool {
   is_within(from, to, radius) and is_line_clear(zoo, from, to)
-}
-
-// Adds all that can be seen from one cell to `watched`.
-pub fn watch(edit watched: Layer, zoo: Zoo, from: Cell, radius: Int) {
-  for cell in 0..cell_count {
-    if can_see(zoo, from, cell, radius) { watched[cell] = true }
-  }
 }

@@ -1,4 +1,4 @@
-import ./grid { cell_at }
+import ./grid { cell_at, cell_count }
 import ./levels
 
 test "sight reaches exactly as far as its radius" {
