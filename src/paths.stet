@@ -1,14 +1,16 @@
-// The shortest ways through a zoo, for people who can open the gates.
-import ./grid { Cell, cell_count }
+// The shortest ways through a zoo.
+import ./grid { Cell, Layer, cell_count }
 import ./zoo { Zoo }
 
+const all_open: Layer = [false; cell_count]
+
 // Returns how many steps each cell is from `origin`, or none for one that can't be reached.
-pub fn distances(zoo: Zoo, origin: Cell) -> [Int?; cell_count] {
+pub fn distances(zoo: Zoo, origin: Cell, closed: Layer = all_open) -> [Int?; cell_count] {
   var found: [Int?; cell_count] = [none; cell_count]
   var frontier = Deque<(Cell, Int)>()
   frontier.push_back((origin, 0))
   while frontier.pop_front() is some((cell, distance)) {
-    if zoo.is_wall(cell) or found[cell] is not none { continue }
+    if not zoo.admits(closed, cell) or found[cell] is not none { continue }
     found[cell] = distance
     for next in grid.steps_from(cell) { frontier.push_back((next, distance + 1)) }
   }
@@ -16,7 +18,8 @@ pub fn distances(zoo: Zoo, origin: Cell) -> [Int?; cell_count] {
   found
 }
 
-// Returns the cells of a shortest walk, after `from` and up to `to`. There has to be a way.
+// Returns the cells of a shortest walk, after `from` and up to `to`, for somebody who can open the
+// gates. There has to be a way.
 pub fn walk(zoo: Zoo, from: Cell, to: Cell) -> List<Cell> {
   remaining = distances(zoo, to)
   length = remaining[from] else panic("every path in a zoo is connected")

@@ -24,3 +24,9 @@ test "a lap visits each stop in turn, and ends where it began" {
   around = lap(zoo, [0, 2, cell_at(2, 2), cell_at(0, 2)])
   expect around.size == 8 and Set.of(around).size == 8 and around.last() == 0
 }
+
+test "a closed gate makes the way longer" {
+  var closed = all_open
+  closed[1] = true
+  expect distances(Zoo.new(ring), 0, closed)[2] == 6
+}

@@ -1,0 +1,69 @@
+import ./grid { cell_at }
+
+const no_gates: Layer = [false; cell_count]
+
+const block = """
+  @@                            ##
+    ##########################  ##
+    ##########################  ##
+    ##########################  ##
+    ##########################  ##
+    ##########################  ##
+    ##########################  ##
+                                ##
+  """
+
+fn patrolling(zoo: Zoo, stops: [Cell]) -> Member {
+  var member = Member.new(:patrol, stops[0])
+  member.patrol(zoo, stops)
+  member
+}
+
+// Returns how many seconds she lasts against one patrol, up to 100.
+fn seconds_unseen(zoo: Zoo, take keeper: Keeper, take member: Member) -> Int {
+  for second in 1..=100 {
+    keeper = keeper.moved(zoo, no_gates, [member], second)
+    member.advance()
+    if member.sees(zoo, keeper.at) { return second - 1 }
+  }
+
+  100
+}
+
+test "one patrol never catches her on a ring" {
+  zoo = Zoo.new(block)
+  member = patrolling(zoo, [0, cell_at(14, 0), cell_at(14, 7), cell_at(0, 7)])
+  expect seconds_unseen(zoo, Keeper.new(cell_at(14, 3), 1, each(0..4)), member) == 100
+}
+
+test "in a dead end, she backs away for as long as she can" {
+  zoo = Zoo.new("@@" + "  ".repeat(19))
+  expect seconds_unseen(zoo, Keeper.new(8, 1, each(0..4)), patrolling(zoo, [0, 19])) == 15
+}
+
+test "she spots a patrol over a hedge if it's near, and along a path if it's far" {
+  zoo = Zoo.new(block)
+  expect can_spot(zoo, cell_at(0, 4), Member.new(:patrol, cell_at(3, 0)))
+  expect not can_spot(zoo, cell_at(0, 4), Member.new(:patrol, cell_at(4, 0)))
+  expect can_spot(zoo, 0, Member.new(:patrol, 12)) and not can_spot(zoo, 0, Member.new(:patrol, 13))
+}
+
+test "she only takes notes on people whom she has seen" {
+  zoo = Zoo.new(block)
+  team = [patrolling(zoo, [4, 9]), patrolling(zoo, [cell_at(9, 7), cell_at(14, 7)])]
+  notes = Keeper.new(0, 2, 0).moved(zoo, no_gates, team, 1).notes
+  expect notes[0]?.at == 5 and notes[1] is none
+}
+
+test "she goes by the old loop if a patrol's orders change out of her sight" {
+  zoo = Zoo.new(block)
+  keeper = Keeper.new(0, 1, 0).moved(zoo, no_gates, [patrolling(zoo, [8, 12])], 1)
+  elsewhere = patrolling(zoo, [cell_at(14, 7), cell_at(9, 7)])
+  expect keeper.moved(zoo, no_gates, [elsewhere], 2).notes[0]?.at == 10
+}
+
+test "she steps out of a gateway as it closes" {
+  var closed = no_gates
+  closed[1] = true
+  expect Keeper.new(1, 0, each(0..4)).moved(Zoo.new("@@[]  "), closed, [], 1).at is 0 | 2
+}
