@@ -4,4 +4,4 @@ import ./zoo { Zoo }
 
 pub type App { pub readonly zoo: Zoo }
 
-pub fn App.new() -> App { App { zoo: Zoo.new(levels.petting_corner) } }
+pub fn App.new() -> App { App { zoo: Zoo.new(levels.petting_corner.drawing) } }

@@ -1,0 +1,117 @@
+// A drill, from the keeper's head start until she's found or time runs out. Only this module knows
+// where she is.
+import random
+import ./grid { Cell, Layer, cell_count, is_step }
+import ./keeper { Keeper }
+import ./levels { Level }
+import ./paths
+import ./scene { Scene }
+import ./staff { Member }
+import ./stripes
+import ./zoo { Zoo, is_open }
+
+pub type Outcome = found | out_of_time | called_off
+
+pub type Drill {
+  pub readonly level: Level,
+  pub readonly zoo: Zoo,
+  pub readonly scene: Scene,
+  // The gates that will be closed from the next second on. If gates swung at once, a player could
+  // stop the clock and wipe the stripes from every gateway with one padlock.
+  pub readonly padlocked: Layer,
+  pub readonly outcome: Outcome? = none,
+  keeper: Keeper,
+}
+  // She's inside the striped area until she's found.
+  claim @outcome == :found or @scene.striped[@keeper.at]
+  // She's found if somebody sees her, and in no other way.
+  claim (@outcome == :found) == @scene.watched[@keeper.at]
+  // She's never in a wall or a closed gate, and never jumps over one.
+  claim is_open(@zoo, @scene.closed, @keeper.at)
+  claim every method { is_step(old @keeper.at, @keeper.at) }
+
+pub fn Drill.new(level: Level, seed: Int) -> Drill {
+  zoo = Zoo.new(level.drawing)
+  team = List.filled(level.patrols, Member.new(:patrol, zoo.entrance))
+    + List.filled(level.lookouts, Member.new(:lookout, zoo.entrance))
+  scene = Scene.new(zoo, team)
+  keeper = Keeper.new(hiding_place(zoo, scene, seed), team.size, seed)
+  Drill { level, zoo, scene, padlocked: scene.closed, keeper }
+}
+
+// She could start on any striped cell, but of three she takes the farthest from the entrance.
+fn hiding_place(zoo: Zoo, scene: Scene, seed: Int) -> Cell {
+  claim scene.striped[result]
+
+  cells = scene.striped_cells()
+  distances = paths.distances(zoo, zoo.entrance)
+  var rng = random.new(seed)
+  choices = [
+    cells[rng.below(cells.size)],
+    cells[rng.below(cells.size)],
+    cells[rng.below(cells.size)],
+  ]
+  choices.max_by(cell => distances[cell] else panic("every path in a zoo is connected"))
+    else panic("there are three choices")
+}
+
+// Runs the drill for one second, in which the gates swing and everybody moves at once.
+pub fn Drill.advance(edit self) {
+  claim if old @outcome is not none { identical(self, old self) }
+  claim if old @outcome is none {
+    @scene.closed == old @padlocked
+      and stripes.is_spread(old @scene.striped, @scene.striped, @zoo, @scene.closed, @scene.watched)
+  }
+
+  // She chooses from where the staff are before they move.
+  claim if old @outcome is none {
+    @keeper == (old @keeper).moved(@zoo, @scene.closed, old @scene.team, @scene.second)
+  }
+
+  if @outcome is not none { return }
+
+  scene = @scene.next(@zoo, @padlocked)
+  @keeper = @keeper.moved(@zoo, scene.closed, @scene.team, scene.second)
+  @scene = scene
+  if @scene.watched[@keeper.at] {
+    @outcome = :found
+  } else if @scene.second >= @level.seconds {
+    @outcome = :out_of_time
+  }
+}
+
+pub fn Drill.call_off(edit self) {
+  if @outcome is none { @outcome = :called_off }
+}
+
+pub fn Drill.send_patrol(edit self, member: Size, stops: [Cell]) {
+  require member < @scene.team.size and @scene.team[member].role is :patrol
+  require not stops.is_empty() and stops.all(stop => not @zoo.is_wall(stop))
+
+  @scene.team[member].patrol(@zoo, stops)
+}
+
+pub fn Drill.post_lookout(edit self, member: Size, post: Cell) {
+  require member < @scene.team.size and @scene.team[member].role is :lookout
+  require not @zoo.is_wall(post)
+
+  @scene.team[member].post(@zoo, post)
+}
+
+pub fn Drill.spare_padlocks(self) -> Int { @level.padlocks - @padlocked.count(is_used => is_used) }
+
+// Padlocks a gate, or takes its padlock off. Returns false if there's none to spare.
+pub fn Drill.toggle_gate(edit self, gate: Cell) -> Bool {
+  require @zoo.ground[gate] is :gateway
+
+  if not @padlocked[gate] and @spare_padlocks() <= 0 { return false }
+  @padlocked[gate] = not @padlocked[gate]
+  true
+}
+
+// A player who has cleared every stripe is never left searching an empty zoo.
+pub proof fn clean_sweep_finds_her(drill: Drill) {
+  require every cell in 0..cell_count { not drill.scene.striped[cell] }
+
+  claim drill.outcome == :found
+}

@@ -1,0 +1,90 @@
+import ./grid { column_of, row_of }
+
+fn corridor(drawing: Str, seconds: Size = 60) -> Drill {
+  Drill.new(Level { name: "Test", patrols: 1, lookouts: 0, padlocks: 1, seconds, drawing }, 0)
+}
+
+fn Drill.run_to_end(edit self) {
+  while @outcome is none { @advance() }
+}
+
+test "a patrol that walks down a dead end clears every stripe and finds her" {
+  var drill = corridor("@@" + "  ".repeat(19))
+  drill.send_patrol(0, [19, 0])
+  drill.run_to_end()
+  expect drill.outcome == :found and drill.scene.striped_count() == 0 and drill.scene.second == 16
+}
+
+test "if nobody looks, time runs out, and then nothing moves" {
+  var drill = corridor("@@" + "  ".repeat(19), seconds: 5)
+  drill.run_to_end()
+  drill.advance()
+  drill.call_off()
+  expect drill.outcome == :out_of_time and drill.scene.second == 5
+}
+
+test "a gate swings at the next second, and there are only so many padlocks" {
+  var drill = corridor("@@          []  []  ")
+  expect drill.toggle_gate(6) and not drill.toggle_gate(8) and not drill.scene.closed[6]
+  drill.advance()
+  expect drill.scene.closed[6] and not drill.scene.striped[6] and drill.scene.striped[8]
+  expect drill.toggle_gate(6) and drill.toggle_gate(8) and drill.spare_padlocks() == 0
+}
+
+// Each number picks one of the things that the order could be about.
+type Order = loop_through(u8, u8, u8, u8) | post(u8) | toggle(u8) | wait
+
+fn Drill.give(edit self, order: Order) {
+  var open = List<Cell>()
+  for cell in 0..cell_count {
+    if not @zoo.is_wall(cell) { open.push(cell) }
+  }
+
+  gates = open.filter(cell => @zoo.ground[cell] is :gateway)
+  match order {
+    :loop_through(who, a, b, c) =>
+      @send_patrol(who % @level.patrols, [a, b, c].map(n => open[Int(n) * 37 % open.size]))
+    :post(n) => @post_lookout(@level.patrols, open[Int(n) * 37 % open.size])
+    :toggle(n) => _ = @toggle_gate(gates[n % gates.size])
+    :wait => {}
+  }
+}
+
+// A plain model, from the words of the spec: it follows a crowd of keepers who take every move that
+// there is, and loses the ones who are seen or walk into something.
+fn survivors(crowd: Set<(Int, Int)>, drill: Drill) -> Set<(Int, Int)> {
+  var next = Set<(Int, Int)>()
+  for (x, y) in crowd {
+    for (column, row) in [(x, y), (x - 1, y), (x + 1, y), (x, y - 1), (x, y + 1)] {
+      cell = row * 29 + column
+      is_blocked = drill.zoo.ground[cell] is :hedge | :pen | :pond or drill.padlocked[cell]
+      is_seen = drill.scene.team.any(member => member.sees(drill.zoo, cell))
+      if not is_blocked and not is_seen { next.add((column, row)) }
+    }
+  }
+
+  next
+}
+
+fn places(scene: Scene) -> Set<(Int, Int)> {
+  Set.of(scene.striped_cells().map(cell => (column_of(cell), row_of(cell))))
+}
+
+test "under any orders, the stripes are where a crowd of keepers could be" (
+  seed: Int,
+  orders: [Order; 6],
+) {
+  set_time_limit(120s)
+  var drill = Drill.new(levels.petting_corner, seed)
+  var crowd = places(drill.scene)
+  for order in orders {
+    drill.give(order)
+    for _ in 0..6 {
+      drill.advance()
+      crowd = survivors(crowd, drill)
+      expect places(drill.scene) == crowd and drill.scene.striped_count() == crowd.size
+      if drill.outcome is not none { return }
+      expect crowd.has((column_of(drill.keeper.at), row_of(drill.keeper.at)))
+    }
+  }
+}
