@@ -1,36 +1,130 @@
-// Draws the zoo, with two characters for each cell.
+// Draws the zoo and its stripes, with two characters for each cell.
 import extra/tui { Color, Frame, Style }
-import ./grid { Cell, cell_count }
+import ./grid { Cell, Layer, cell_count }
+import ./scene { Scene }
+import ./staff { Role }
 import ./zoo { Zoo }
 
 pub const width = grid.columns * 2
 
-const night: Color = :numbered(233)
+// The right half of a striped cell is always this, whatever else is drawn there, and no other
+// cell's is. So a player can count them.
+pub const stripe: Char = '\u{2571}'
 
-data Tile { left: Char, right: Char, style: Style }
+// How long ground stays red after the stripes have flowed back over it.
+const leak_seconds = 4
 
-fn plain_tile(left: Char, right: Char, color: u8, background: Color = night) -> Tile {
-  Tile { left, right, style: Style { color: :numbered(color), background } }
+const bare_ground: Color = :numbered(237)
+pub const watched_style = Style { color: :numbered(222), background: :numbered(101) }
+pub const striped_style = Style { color: :numbered(231), background: :numbered(16), bold: true }
+pub const leak_style = Style { ..striped_style, color: :numbered(203), background: :numbered(52) }
+pub const open_style = Style { color: :numbered(16), background: :numbered(214), bold: true }
+pub const closed_style = Style { color: :numbered(231), background: :numbered(160), bold: true }
+
+// Something that's drawn over the ground, such as a person or a route. On a striped cell there's
+// no room for its label.
+pub data Mark { glyph: Char, label: u8 = ' ', color: Color, background: Color? = none }
+
+pub data Tile { left: Char, right: Char, style: Style }
+
+pub table role_color(role: Role) -> Color {
+  :patrol  => :numbered(51)
+  :lookout => :numbered(219)
 }
 
-fn pen_letter(letter: u8) -> Char {
-  if letter == ',' { '░' } else { Char(letter) }
+table role_letter(role: Role) -> Char {
+  :patrol  => 'P'
+  :lookout => 'L'
 }
 
-fn ground_tile(zoo: Zoo, cell: Cell) -> Tile {
-  (left, right) = zoo.lettering[cell]
-  match zoo.ground[cell] {
-    :path => plain_tile(' ', ' ', 250)
-    :gateway => plain_tile('[', ']', 214)
-    :hedge => plain_tile('█', '█', 22)
-    :pen => plain_tile(pen_letter(left), pen_letter(right), 150, :numbered(58))
-    :pond => plain_tile('~', '~', 75, :numbered(24))
+pub fn member_mark(index: Size, role: Role) -> Mark {
+  Mark {
+    glyph: role_letter(role),
+    label: u8('1' + index),
+    color: :numbered(16),
+    background: role_color(role),
   }
 }
 
-pub fn draw(edit frame: Frame, zoo: Zoo) {
+pub fn mark_team(edit marks: Map<Cell, Mark>, scene: Scene) {
+  for index, member in scene.team { marks[member.at] = member_mark(index, member.role) }
+}
+
+fn scenery(left: Char, right: Char, color: u8, background: u8) -> Tile {
+  Tile { left, right, style: Style { color: :numbered(color), background: :numbered(background) } }
+}
+
+fn pen_letter(letter: u8) -> Char {
+  if letter == ',' { ' ' } else { Char(letter) }
+}
+
+fn path_tile(scene: Scene, cell: Cell) -> Tile {
+  if scene.striped[cell] {
+    is_leak = scene.last_clear[cell] is some(second) and scene.second - second <= leak_seconds
+    Tile { left: stripe, right: ' ', style: if is_leak { leak_style } else { striped_style } }
+  } else if scene.watched[cell] {
+    Tile { left: '·', right: ' ', style: watched_style }
+  } else {
+    Tile { left: ' ', right: ' ', style: Style { background: bare_ground } }
+  }
+}
+
+// A gate that's about to swing has the new color, and half of each shape.
+table gate_tile(is_closed: Bool, is_padlocked: Bool) -> Tile {
+  false | false => Tile { left: '[', right: ']', style: open_style }
+  false | true  => Tile { left: 'X', right: ']', style: closed_style }
+  true  | true  => Tile { left: 'X', right: 'X', style: closed_style }
+  true  | false => Tile { left: '[', right: 'X', style: open_style }
+}
+
+fn tile_at(zoo: Zoo, scene: Scene, padlocked: Layer, cell: Cell, mark: Mark?) -> Tile {
+  claim (result.right == stripe) == scene.striped[cell]
+
+  (left, right) = zoo.lettering[cell]
+  var tile = match zoo.ground[cell] {
+    :path => path_tile(scene, cell)
+    :gateway => gate_tile(scene.closed[cell], padlocked[cell])
+    :hedge => scenery('▒', '▒', 28, 22)
+    :pen if left == ',' and right == ',' => scenery('░', '░', 64, 22)
+    :pen => scenery(pen_letter(left), pen_letter(right), 150, 22)
+    :pond => scenery('~', '~', 75, 24)
+  }
+
+  if mark is some(over) {
+    background = over.background else tile.style.background
+    style = Style { color: over.color, background, bold: true }
+    tile = Tile { left: over.glyph, right: Char(over.label), style }
+  }
+
+  if scene.striped[cell] { tile.right = stripe }
+  tile
+}
+
+// Returns what to draw in each cell.
+pub fn tiles(zoo: Zoo, scene: Scene, padlocked: Layer, marks: Map<Cell, Mark>) -> List<Tile> {
+  claim result.size == cell_count
+  claim every cell in 0..cell_count { (result[cell].right == stripe) == scene.striped[cell] }
+  claim result.count(tile => tile.right == stripe) == scene.striped_count()
+
+  var drawn = List<Tile>()
   for cell in 0..cell_count {
-    tile = ground_tile(zoo, cell)
-    frame.put(grid.column_of(cell) * 2, grid.row_of(cell), "{tile.left}{tile.right}", tile.style)
+    invariant drawn.count(tile => tile.right == stripe) == scene.striped[..cell].count(it => it)
+
+    drawn.push(tile_at(zoo, scene, padlocked, cell, marks.get(cell)))
+  }
+
+  drawn
+}
+
+// Draws the tiles from this row of the frame down.
+pub fn draw(edit frame: Frame, top: Int, drawn: [Tile]) {
+  for cell in 0..cell_count {
+    tile = drawn[cell]
+    frame.put(
+      grid.column_of(cell) * 2,
+      top + grid.row_of(cell),
+      "{tile.left}{tile.right}",
+      tile.style,
+    )
   }
 }

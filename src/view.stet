@@ -1,13 +1,22 @@
-// What the screen shows, and what each key does.
+// Chooses what the screen shows.
 import extra/term_ui as ui
 import ./app { App }
-import ./board
+import ./page
+import ./search_view
 
 // This runs again after every key or timer, so change the state only inside a handler, such as
 // `if ui.is_pressed(…)` or `if ui.every(…)`.
 pub fn show(edit app: App) {
-  ui.label("Zebra Suit Drill")
-  ui.canvas((edit frame) => board.draw(edit frame, app.zoo))
-  if ui.is_pressed(:char('q'), help: "quit") { ui.quit() }
-  ui.key_help()
+  if ui.is_pressed(:char('q')) { ui.quit() }
+
+  ui.with_size((columns, rows) => {
+    // Part of the map wouldn't match the count, so none is shown, and the clock waits.
+    if columns < page.columns or rows < page.rows {
+      ui.text(
+        "Please make the terminal at least {page.columns} by {page.rows}, or press q to quit."
+      )
+    } else {
+      search_view.show(edit app)
+    }
+  })
 }

@@ -1,0 +1,52 @@
+// The layout that the screens share: a title, the zoo with a panel beside it, a message and the
+// keys.
+import extra/term_ui as ui
+import extra/tui { Frame, Style }
+import ./board
+import ./scene { Scene }
+
+pub const columns = 80
+pub const rows = 24
+pub const board_top = 1
+pub const panel_left = board.width + 2
+const message_top = rows - 4
+const keys_top = rows - 2
+
+pub const plain = Style {}
+pub const bold = Style { bold: true }
+pub const dim = Style { dim: true }
+
+// Draws a page in the middle of the terminal.
+pub fn show(draw: fn(edit Frame)) {
+  ui.canvas((edit screen) => {
+    var frame = Frame.new((columns, rows))
+    draw(edit frame)
+    screen.put_frame(max(screen.columns - columns, 0) / 2, max(screen.rows - rows, 0) / 2, frame)
+  })
+}
+
+pub fn clock(seconds: Int) -> Text { "{seconds / 60}:{(seconds % 60).zero_pad(2)}" }
+
+pub fn draw_title(edit frame: Frame, subtitle: Str, status: Str) {
+  frame.put(0, 0, "Zebra Suit Drill", bold)
+  frame.append("  {subtitle}", plain)
+  frame.put(panel_left, 0, status, bold)
+}
+
+pub fn draw_count(edit frame: Frame, scene: Scene) {
+  frame.put(panel_left, board_top + 1, "Striped cells: ", plain)
+  frame.append("{scene.striped_count()}", bold)
+}
+
+pub fn draw_message(edit frame: Frame, lines: [Text], style: Style = plain) {
+  for row, line in lines { frame.put(0, message_top + row, line, style) }
+}
+
+// Draws one of the two lines of help, from pairs of a key and what it does.
+pub fn draw_keys(edit frame: Frame, line: Int, keys: [(Str, Str)]) {
+  frame.put(0, keys_top + line, "", plain)
+  for (key, action) in keys {
+    frame.append(key, bold)
+    frame.append(" {action}  ", dim)
+  }
+}
