@@ -1,14 +1,19 @@
 // The state of the interface, and what the player can do to it.
 import ./drill { Drill }
 import ./levels
+import ./orders { Orders }
 
 pub type App {
-  pub readonly drill: Drill,
+  pub drill: Drill,
+  pub orders: Orders,
   pub readonly is_paused: Bool = true,
   pub readonly is_fast: Bool = false,
 }
 
-pub fn App.new(seed: Int) -> App { App { drill: Drill.new(levels.petting_corner, seed) } }
+pub fn App.new(seed: Int) -> App {
+  drill = Drill.new(levels.petting_corner, seed)
+  App { drill, orders: Orders.new(drill) }
+}
 
 pub fn App.toggle_pause(edit self) { @is_paused = not @is_paused }
 pub fn App.toggle_speed(edit self) { @is_fast = not @is_fast }

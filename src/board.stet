@@ -21,6 +21,9 @@ pub const leak_style = Style { ..striped_style, color: :numbered(203), backgroun
 pub const open_style = Style { color: :numbered(16), background: :numbered(214), bold: true }
 pub const closed_style = Style { color: :numbered(231), background: :numbered(160), bold: true }
 
+// It's in reverse video so that it shows on a terminal without colors too.
+const cursor_style = Style { color: :numbered(226), background: :numbered(16), reverse: true }
+
 // Something that's drawn over the ground, such as a person or a route. On a striped cell there's
 // no room for its label.
 pub data Mark { glyph: Char, label: u8 = ' ', color: Color, background: Color? = none }
@@ -117,14 +120,14 @@ pub fn tiles(zoo: Zoo, scene: Scene, padlocked: Layer, marks: Map<Cell, Mark>) -
 }
 
 // Draws the tiles from this row of the frame down.
-pub fn draw(edit frame: Frame, top: Int, drawn: [Tile]) {
+pub fn draw(edit frame: Frame, top: Int, drawn: [Tile], cursor: Cell? = none) {
   for cell in 0..cell_count {
     tile = drawn[cell]
     frame.put(
       grid.column_of(cell) * 2,
       top + grid.row_of(cell),
       "{tile.left}{tile.right}",
-      tile.style,
+      if cell == cursor { cursor_style } else { tile.style },
     )
   }
 }

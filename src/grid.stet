@@ -20,6 +20,10 @@ pub fn cell_at(column: Int, row: Int) -> Cell {
   row * columns + column
 }
 
+pub fn distance_squared(from: Cell, to: Cell) -> Int {
+  (column_of(to) - column_of(from)).pow(2) + (row_of(to) - row_of(from)).pow(2)
+}
+
 // Whether somebody can get from one cell to the other in a second, by staying put or by taking one
 // step up, down, left or right.
 pub spec fn is_step(from: Int, to: Int) -> Bool {

@@ -4,11 +4,13 @@ import extra/term_ui as ui
 import extra/tui { Frame, Style }
 import ./board
 import ./scene { Scene }
+import ./staff { Role }
 
 pub const columns = 80
 pub const rows = 24
 pub const board_top = 1
 pub const panel_left = board.width + 2
+pub const team_top = board_top + 3
 const message_top = rows - 4
 const keys_top = rows - 2
 
@@ -36,6 +38,14 @@ pub fn draw_title(edit frame: Frame, subtitle: Str, status: Str) {
 pub fn draw_count(edit frame: Frame, scene: Scene) {
   frame.put(panel_left, board_top + 1, "Striped cells: ", plain)
   frame.append("{scene.striped_count()}", bold)
+}
+
+// Draws one line of the panel's list of staff.
+pub fn draw_member(edit frame: Frame, index: Size, role: Role, note: Str, style: Style) {
+  mark = board.member_mark(index, role)
+  badge = Style { color: mark.color, background: board.role_color(role) }
+  frame.put(panel_left, team_top + index, "{mark.glyph}{Char(mark.label)}", badge)
+  frame.append(" {note}", style)
 }
 
 pub fn draw_message(edit frame: Frame, lines: [Text], style: Style = plain) {

@@ -1,10 +1,23 @@
 // The screen and the keys while a drill is under way.
 import extra/term_ui as ui
-import extra/tui { Frame }
+import extra/tui { Frame, Key, Style }
 import ./app { App }
 import ./board { Mark }
+import ./drill { Drill }
 import ./grid { Cell }
+import ./orders { Orders }
 import ./page { panel_left, plain }
+import ./staff { Member }
+
+table Direction | arrow: Key | letter: Char | capital: Char | columns: Int | rows: Int {
+  left          | :left      | 'h'          | 'H'           | -1           | 0
+  down          | :down      | 'j'          | 'J'           | 0            | 1
+  up            | :up        | 'k'          | 'K'           | 0            | -1
+  right         | :right     | 'l'          | 'L'           | 1            | 0
+}
+
+// How far the cursor goes with Shift held.
+const stride = 4
 
 const legend = [
   ("//", board.striped_style, "she could be here"),
@@ -15,6 +28,7 @@ const legend = [
 ]
 
 pub fn show(edit app: App) {
+  handle_order_keys(edit app.orders, edit app.drill)
   if ui.is_pressed(:char(' ')) { app.toggle_pause() }
   if ui.is_pressed(:char('f')) { app.toggle_speed() }
   if ui.is_pressed(:char('.')) { app.step() }
@@ -23,22 +37,53 @@ pub fn show(edit app: App) {
   page.show((edit frame) => draw(edit frame, app))
 }
 
+fn handle_order_keys(edit orders: Orders, edit drill: Drill) {
+  for way in Direction.all {
+    if ui.is_pressed(way.arrow) or ui.is_pressed(:char(way.letter)) {
+      orders.move_cursor(way.columns, way.rows)
+    }
+
+    if ui.is_pressed(way.arrow, mods: :shift) or ui.is_pressed(:char(way.capital)) {
+      orders.move_cursor(way.columns * stride, way.rows * stride)
+    }
+  }
+
+  team_size = drill.scene.team.size
+  for member in 0..team_size {
+    if ui.is_pressed(:char(Char(u8('1' + member)))) { orders.select(member) }
+  }
+
+  if ui.is_pressed(:tab) { orders.select((orders.selected + 1) % team_size) }
+  if ui.is_pressed(:enter) { orders.confirm(edit drill) }
+  if ui.is_pressed(:backspace) { orders.undo_stop() }
+  if ui.is_pressed(:escape) { orders.cancel() }
+  if ui.is_pressed(:char('g')) { orders.use_gate(edit drill) }
+}
+
 fn draw(edit frame: Frame, app: App) {
   drill = app.drill
   pace = if app.is_paused { "PAUSED" } else if app.is_fast { "FAST" } else { "" }
   clock = "{page.clock(drill.scene.second)} of {page.clock(drill.level.seconds)} {pace}"
   page.draw_title(edit frame, drill.level.name, clock)
+
+  tiles = board.tiles(drill.zoo, drill.scene, drill.padlocked, order_marks(app.orders, drill))
+  board.draw(edit frame, page.board_top, tiles, app.orders.cursor)
   page.draw_count(edit frame, drill.scene)
-
-  var marks = Map<Cell, Mark>()
-  board.mark_team(edit marks, drill.scene)
-  board.draw(
-    edit frame,
-    page.board_top,
-    board.tiles(drill.zoo, drill.scene, drill.padlocked, marks),
-  )
-
+  draw_team(edit frame, app.orders, drill)
   draw_legend(edit frame)
+
+  if app.orders.refusal is some(refusal) {
+    page.draw_message(edit frame, [refusal.message], Style { color: :red, bold: true })
+  } else {
+    page.draw_message(edit frame, hint(app.orders, drill))
+  }
+
+  page.draw_keys(edit frame, 0, [
+    ("Arrows", "move (Shift: far)"),
+    ("1-{drill.scene.team.size}", "choose staff"),
+    ("Enter", "stop or post"),
+    ("g", "gate"),
+  ])
   page.draw_keys(edit frame, 1, [
     ("Space", "run/pause"),
     (".", "step"),
@@ -47,10 +92,63 @@ fn draw(edit frame: Frame, app: App) {
   ])
 }
 
+// Later marks cover earlier ones, so whoever is selected is drawn last.
+fn order_marks(orders: Orders, drill: Drill) -> Map<Cell, Mark> {
+  var marks = Map<Cell, Mark>()
+  chosen = drill.scene.team[orders.selected]
+  color = board.role_color(chosen.role)
+  route = if orders.stops.is_empty() { chosen.ahead + chosen.lap } else { orders.draft_lap(drill) }
+  for cell in route {
+    if drill.zoo.ground[cell] is :path { marks[cell] = Mark { glyph: '•', color } }
+  }
+
+  board.mark_team(edit marks, drill.scene)
+  marks[chosen.at] = board.member_mark(orders.selected, chosen.role)
+  for stop in orders.stops {
+    marks[stop] = Mark { glyph: '+', color: :black, background: color }
+  }
+
+  marks
+}
+
+fn activity(member: Member) -> Str {
+  match member.role {
+    :patrol if not member.lap.is_empty() => "on a loop"
+    :patrol => if member.ahead.is_empty() { "standing" } else { "on the way" }
+    :lookout if member.ahead.is_empty() => "on watch"
+    :lookout => if member.ahead.last() == member.at { "climbing" } else { "on the way" }
+  }
+}
+
+fn draw_team(edit frame: Frame, orders: Orders, drill: Drill) {
+  for index, member in drill.scene.team {
+    is_selected = index == orders.selected
+    page.draw_member(edit frame, index, member.role, activity(member), Style { bold: is_selected })
+    if is_selected { frame.append(" <", page.bold) }
+  }
+
+  row = page.team_top + drill.scene.team.size + 1
+  frame.put(panel_left, row, "Spare padlocks: {drill.spare_padlocks()}", plain)
+}
+
 fn draw_legend(edit frame: Frame) {
   top = page.board_top + grid.rows - legend.size
   for row, (sample, style, meaning) in legend {
     frame.put(panel_left, top + row, sample, style)
     frame.append(" {meaning}", plain)
+  }
+}
+
+fn hint(orders: Orders, drill: Drill) -> List<Text> {
+  number = orders.selected + 1
+  if orders.selected_role(drill) is :lookout {
+    ["Lookout {number}: move to a spot with a long view, and press Enter."]
+  } else if orders.stops.is_empty() {
+    ["Patrol {number}: move to the first stop of a new loop, and press Enter."]
+  } else {
+    [
+      "Patrol {number}: Enter adds a stop. Enter again on any stop sends the patrol off.",
+      "Backspace takes back a stop, and Esc drops the loop.",
+    ]
   }
 }

@@ -5,9 +5,7 @@ import ./zoo { Zoo }
 // Whether `to` is in a circle of this radius around `from`. The radius is taken to the far side of
 // a cell, which makes small circles rounder.
 pub fn is_within(from: Cell, to: Cell, radius: Int) -> Bool {
-  across = column_of(to) - column_of(from)
-  down = row_of(to) - row_of(from)
-  across * across + down * down <= radius * (radius + 1)
+  grid.distance_squared(from, to) <= radius * (radius + 1)
 }
 
 // Whether nothing blocks the cells after `from` on a straight line to `to`.

@@ -1,5 +1,6 @@
 // A Session runs the view with no terminal.
 import ./board
+import ./grid { cell_at }
 
 type Player { app: App, session: ui.Session, screen: Text = "" }
 
@@ -73,4 +74,68 @@ test "the clock waits while the terminal is too small" {
   player.session.resize((120, 40))
   player.look()
   expect player.sees("0:00 of") and player.count_matches_stripes()
+}
+
+test "the cursor moves by arrows or letters, farther with Shift, and stops at the edge" {
+  var player = Player()
+  player.press("k\x1b[A\x1b[Dh")
+  expect player.app.orders.cursor == cell_at(12, 13)
+  player.press("K\x1b[1;2C")
+  expect player.app.orders.cursor == cell_at(16, 9)
+  player.press("JJJLLLL")
+  expect player.app.orders.cursor == cell_at(28, 16)
+}
+
+test "Enter adds stops, and sends the patrol off when it's pressed on one again" {
+  var player = Player()
+  player.press("k\rkk\r")
+  expect player.sees("P1 standing") and player.sees("Enter again")
+  player.press("\r")
+  expect player.sees("P1 on a loop")
+  expect player.app.drill.scene.team[0].lap == [13, 12, 13, 14].map(row => cell_at(14, row))
+}
+
+test "Backspace takes back a stop, and Esc or choosing somebody else drops the loop" {
+  var player = Player()
+  player.press("k\rk\r\x7f")
+  expect player.app.orders.stops == [cell_at(14, 14)]
+  player.press(each("\x1b", "2", "\t"))
+  expect player.app.orders.stops.is_empty()
+}
+
+test "a lookout walks to the post, climbs and watches" {
+  var player = Player()
+  player.press("3kk\r")
+  expect player.sees("L3 on the way <")
+  player.press("..")
+  expect player.sees("L3 climbing")
+  player.press("...")
+  expect player.sees("L3 on watch")
+}
+
+test "nobody can be sent into a wall" {
+  var player = Player()
+  player.press(each("1", "3") + "j\r")
+  expect player.sees("Nobody can stand there") and player.app.orders.stops.is_empty()
+}
+
+test "g jumps to the nearest gate, and then closes it while there are padlocks" {
+  var player = Player()
+  player.press("hg")
+  expect player.app.orders.cursor == cell_at(10, 14) and player.sees("Spare padlocks: 3")
+  player.press("gLLgKggHHHgg")
+  expect player.sees("Spare padlocks: 0") and player.sees("Every padlock is in use")
+}
+
+test "whatever is pressed, the count is the number of striped cells on the screen" (
+  seed: Int,
+  choices: [u8; 20],
+) {
+  set_time_limit(120s)
+  keys = ["h", "j", "k", "l", "K", "H", "L", "\r", "\r\r", "\t", "g", "gg", "\x7f", ".", "....."]
+  var player = Player(seed)
+  for choice in choices {
+    player.press(keys[choice % keys.size])
+    expect player.count_matches_stripes()
+  }
 }

@@ -1,0 +1,88 @@
+// Giving orders: the cursor, who is selected, and the loop that's being drawn.
+import ./drill { Drill }
+import ./grid { Cell, cell_count, column_of, row_of }
+import ./paths
+import ./staff { Role }
+
+pub table Refusal | message: Str {
+  not_a_path      | "Nobody can stand there. Move the cursor onto a path."
+  no_padlock      | "Every padlock is in use. Open another gate first."
+}
+
+pub type Orders {
+  pub readonly cursor: Cell,
+  pub readonly selected: Size = 0,
+  // The stops of the selected patrol's new loop, so far.
+  pub readonly stops: List<Cell> = [],
+  // Why the last order was refused, until the player does something else.
+  pub readonly refusal: Refusal? = none,
+}
+
+pub fn Orders.new(drill: Drill) -> Orders { Orders { cursor: drill.zoo.entrance } }
+
+pub fn Orders.selected_role(self, drill: Drill) -> Role { drill.scene.team[@selected].role }
+
+pub fn Orders.move_cursor(edit self, across: Int, down: Int) {
+  @refusal = none
+  @cursor = grid.cell_at(
+    (column_of(@cursor) + across).clamp(0, grid.columns - 1),
+    (row_of(@cursor) + down).clamp(0, grid.rows - 1),
+  )
+}
+
+// Choosing somebody else drops a loop that's half drawn.
+pub fn Orders.select(edit self, member: Size) {
+  if member != @selected { @cancel() }
+  @selected = member
+}
+
+pub fn Orders.cancel(edit self) {
+  @refusal = none
+  @stops.clear()
+}
+
+pub fn Orders.undo_stop(edit self) {
+  @refusal = none
+  _ = @stops.pop()
+}
+
+// Posts the selected lookout at the cursor, or adds a stop to the selected patrol's loop. Choosing
+// a stop for the second time finishes the loop.
+pub fn Orders.confirm(edit self, edit drill: Drill) {
+  @refusal = none
+  if drill.zoo.is_wall(@cursor) {
+    @refusal = :not_a_path
+  } else if @selected_role(drill) is :lookout {
+    drill.post_lookout(@selected, @cursor)
+  } else if @stops.has(@cursor) {
+    drill.send_patrol(@selected, replace(edit @stops, []))
+  } else {
+    @stops.push(@cursor)
+  }
+}
+
+// Returns the loop that's being drawn, as it would be with a stop at the cursor.
+pub fn Orders.draft_lap(self, drill: Drill) -> List<Cell> {
+  var stops = copy @stops
+  if not stops.is_empty() and not drill.zoo.is_wall(@cursor) { stops.push_unique(@cursor) }
+  paths.lap(drill.zoo, stops)
+}
+
+// Closes or opens the gate at the cursor. If there's none, the cursor jumps to the nearest.
+pub fn Orders.use_gate(edit self, edit drill: Drill) {
+  @refusal = none
+  if drill.zoo.ground[@cursor] is not :gateway {
+    @cursor = nearest_gate(drill, @cursor) else panic("every zoo has a gate")
+  } else if not drill.toggle_gate(@cursor) {
+    @refusal = :no_padlock
+  }
+}
+
+fn nearest_gate(drill: Drill, from: Cell) -> Cell? {
+  var gates = List<Cell>()
+  for cell in 0..cell_count {
+    if drill.zoo.ground[cell] is :gateway { gates.push(cell) }
+  }
+
+  gates.min_by(gate => grid.distance_squared(from, gate))
+}
