@@ -1,6 +1,7 @@
 // A drill, from the keeper's head start until she's found or time runs out. Only this module knows
 // where she is.
 import random
+import ./film { Film, Shot }
 import ./grid { Cell, Layer, cell_count, is_step }
 import ./keeper { Keeper }
 import ./levels { Level }
@@ -21,6 +22,7 @@ pub type Drill {
   pub readonly padlocked: Layer,
   pub readonly outcome: Outcome? = none,
   keeper: Keeper,
+  film: Film,
 }
   // She's inside the striped area until she's found.
   claim @outcome == :found or @scene.striped[@keeper.at]
@@ -29,6 +31,14 @@ pub type Drill {
   // She's never in a wall or a closed gate, and never jumps over one.
   claim is_open(@zoo, @scene.closed, @keeper.at)
   claim every method { is_step(old @keeper.at, @keeper.at) }
+  // The film has her true place in each second, and none is changed afterward.
+  claim @film.size == @scene.second + 1 and @film[@film.size - 1].keeper_at == @keeper.at
+  claim every method {
+    @film.size >= old @film.size
+      and every second in 0..old @film.size { @film[second] == (old @film)[second] }
+      and (@film.size > old @film.size or @keeper.at == old @keeper.at)
+      and @film.size <= old @film.size + 1
+  }
 
 pub fn Drill.new(level: Level, seed: Int) -> Drill {
   zoo = Zoo.new(level.drawing)
@@ -36,7 +46,12 @@ pub fn Drill.new(level: Level, seed: Int) -> Drill {
     + List.filled(level.lookouts, Member.new(:lookout, zoo.entrance))
   scene = Scene.new(zoo, team)
   keeper = Keeper.new(hiding_place(zoo, scene, seed), team.size, seed)
-  Drill { level, zoo, scene, padlocked: scene.closed, keeper }
+  Drill { level, zoo, scene, padlocked: scene.closed, keeper, film: [shot(scene, keeper)] }
+}
+
+fn shot(scene: Scene, keeper: Keeper) -> Frozen<Shot> {
+  has_seen = keeper.notes.map(note => note is not none)
+  Frozen.of(Shot { scene, keeper_at: keeper.at, has_seen })
 }
 
 // She could start on any striped cell, but of three she takes the farthest from the entrance.
@@ -73,6 +88,7 @@ pub fn Drill.advance(edit self) {
   scene = @scene.next(@zoo, @padlocked)
   @keeper = @keeper.moved(@zoo, scene.closed, @scene.team, scene.second)
   @scene = scene
+  @film.push(shot(@scene, @keeper))
   if @scene.watched[@keeper.at] {
     @outcome = :found
   } else if @scene.second >= @level.seconds {
@@ -82,6 +98,14 @@ pub fn Drill.advance(edit self) {
 
 pub fn Drill.call_off(edit self) {
   if @outcome is none { @outcome = :called_off }
+}
+
+// This is the only way for other modules to learn where she has been.
+pub fn Drill.released_film(self) -> Film? {
+  claim (result is none) == (@outcome is none)
+  claim if result is some(shots) { shots == @film }
+
+  if @outcome is none { none } else { @film }
 }
 
 pub fn Drill.send_patrol(edit self, member: Size, stops: [Cell]) {

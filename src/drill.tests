@@ -31,6 +31,20 @@ test "a gate swings at the next second, and there are only so many padlocks" {
   expect drill.toggle_gate(6) and drill.toggle_gate(8) and drill.spare_padlocks() == 0
 }
 
+test "the film is released when the drill is over, and has her place in each second" {
+  var drill = corridor("@@" + "  ".repeat(19))
+  var path: List<Cell> = [drill.keeper.at]
+  drill.send_patrol(0, [19, 0])
+  while drill.released_film() is none {
+    drill.advance()
+    path.push(drill.keeper.at)
+  }
+
+  shots = drill.released_film() else panic("it's over")
+  expect shots.map(each => each.keeper_at) == path and path.size == 17
+  expect shots[0].has_seen == [false] and shots[16].has_seen == [true]
+}
+
 // Each number picks one of the things that the order could be about.
 type Order = loop_through(u8, u8, u8, u8) | post(u8) | toggle(u8) | wait
 
