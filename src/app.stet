@@ -1,32 +1,27 @@
-// The state of the interface, and what the player can do to it.
-import ./drill { Drill }
+// Which screen the player is on, and how one leads to the next.
 import ./levels
-import ./orders { Orders }
+import ./replay { Replay }
+import ./search { Search }
+
+pub type Screen = searching(Search) | replaying(Replay)
 
 pub type App {
-  pub drill: Drill,
-  pub orders: Orders,
-  pub readonly is_paused: Bool = true,
-  pub readonly is_fast: Bool = false,
+  pub screen: Screen,
+  // It changes for each drill, so that she hides somewhere new.
+  seed: Int,
 }
 
 pub fn App.new(seed: Int) -> App {
-  drill = Drill.new(levels.petting_corner, seed)
-  App { drill, orders: Orders.new(drill) }
+  App { screen: :searching(Search.new(levels.petting_corner, seed)), seed }
 }
 
-pub fn App.toggle_pause(edit self) { @is_paused = not @is_paused }
-pub fn App.toggle_speed(edit self) { @is_fast = not @is_fast }
-
-// How long one second of the drill takes.
-pub fn App.beat(self) -> Duration {
-  if @is_fast { 100ms } else { 400ms }
+pub fn App.start_drill(edit self) {
+  @seed = @seed +% 1
+  @screen = :searching(Search.new(levels.petting_corner, @seed))
 }
 
-pub fn App.advance(edit self) { @drill.advance() }
-
-// Runs one second, and leaves the clock stopped.
-pub fn App.step(edit self) {
-  @is_paused = true
-  @advance()
+pub fn App.replay_if_over(edit self) {
+  if @screen is :searching(current) and Replay.of(current.drill) is some(ready) {
+    @screen = :replaying(ready)
+  }
 }

@@ -3,6 +3,7 @@
 import extra/term_ui as ui
 import extra/tui { Frame, Style }
 import ./board
+import ./grid
 import ./scene { Scene }
 import ./staff { Role }
 
@@ -46,6 +47,15 @@ pub fn draw_member(edit frame: Frame, index: Size, role: Role, note: Str, style:
   badge = Style { color: mark.color, background: board.role_color(role) }
   frame.put(panel_left, team_top + index, "{mark.glyph}{Char(mark.label)}", badge)
   frame.append(" {note}", style)
+}
+
+// Draws samples from the map and their meanings, at the bottom of the panel.
+pub fn draw_legend(edit frame: Frame, legend: [(Str, Style, Str)]) {
+  top = board_top + grid.rows - legend.size
+  for row, (sample, style, meaning) in legend {
+    frame.put(panel_left, top + row, sample, style)
+    frame.append(" {meaning}", plain)
+  }
 }
 
 pub fn draw_message(edit frame: Frame, lines: [Text], style: Style = plain) {

@@ -1,12 +1,12 @@
 // The screen and the keys while a drill is under way.
 import extra/term_ui as ui
 import extra/tui { Frame, Key, Style }
-import ./app { App }
 import ./board { Mark }
 import ./drill { Drill }
 import ./grid { Cell }
 import ./orders { Orders }
 import ./page { panel_left, plain }
+import ./search { Search }
 import ./staff { Member }
 
 table Direction | arrow: Key | letter: Char | capital: Char | columns: Int | rows: Int {
@@ -27,14 +27,15 @@ const legend = [
   ("XX", board.closed_style, "closed gate"),
 ]
 
-pub fn show(edit app: App) {
-  handle_order_keys(edit app.orders, edit app.drill)
-  if ui.is_pressed(:char(' ')) { app.toggle_pause() }
-  if ui.is_pressed(:char('f')) { app.toggle_speed() }
-  if ui.is_pressed(:char('.')) { app.step() }
-  if not app.is_paused and ui.every("second", app.beat()) { app.advance() }
+pub fn show(edit search: Search) {
+  handle_order_keys(edit search.orders, edit search.drill)
+  if ui.is_pressed(:char(' ')) { search.toggle_pause() }
+  if ui.is_pressed(:char('f')) { search.toggle_speed() }
+  if ui.is_pressed(:char('.')) { search.step() }
+  if ui.is_pressed(:char('X')) { search.drill.call_off() }
+  if not search.is_paused and ui.every("second", search.beat()) { search.advance() }
 
-  page.show((edit frame) => draw(edit frame, app))
+  page.show((edit frame) => draw(edit frame, search))
 }
 
 fn handle_order_keys(edit orders: Orders, edit drill: Drill) {
@@ -60,22 +61,22 @@ fn handle_order_keys(edit orders: Orders, edit drill: Drill) {
   if ui.is_pressed(:char('g')) { orders.use_gate(edit drill) }
 }
 
-fn draw(edit frame: Frame, app: App) {
-  drill = app.drill
-  pace = if app.is_paused { "PAUSED" } else if app.is_fast { "FAST" } else { "" }
+fn draw(edit frame: Frame, search: Search) {
+  drill = search.drill
+  pace = if search.is_paused { "PAUSED" } else if search.is_fast { "FAST" } else { "" }
   clock = "{page.clock(drill.scene.second)} of {page.clock(drill.level.seconds)} {pace}"
   page.draw_title(edit frame, drill.level.name, clock)
 
-  tiles = board.tiles(drill.zoo, drill.scene, drill.padlocked, order_marks(app.orders, drill))
-  board.draw(edit frame, page.board_top, tiles, app.orders.cursor)
+  tiles = board.tiles(drill.zoo, drill.scene, drill.padlocked, order_marks(search.orders, drill))
+  board.draw(edit frame, page.board_top, tiles, search.orders.cursor)
   page.draw_count(edit frame, drill.scene)
-  draw_team(edit frame, app.orders, drill)
-  draw_legend(edit frame)
+  draw_team(edit frame, search.orders, drill)
+  page.draw_legend(edit frame, legend)
 
-  if app.orders.refusal is some(refusal) {
+  if search.orders.refusal is some(refusal) {
     page.draw_message(edit frame, [refusal.message], Style { color: :red, bold: true })
   } else {
-    page.draw_message(edit frame, hint(app.orders, drill))
+    page.draw_message(edit frame, hint(search.orders, drill))
   }
 
   page.draw_keys(edit frame, 0, [
@@ -88,6 +89,7 @@ fn draw(edit frame: Frame, app: App) {
     ("Space", "run/pause"),
     (".", "step"),
     ("f", "fast"),
+    ("X", "call it off"),
     ("q", "quit"),
   ])
 }
@@ -129,14 +131,6 @@ fn draw_team(edit frame: Frame, orders: Orders, drill: Drill) {
 
   row = page.team_top + drill.scene.team.size + 1
   frame.put(panel_left, row, "Spare padlocks: {drill.spare_padlocks()}", plain)
-}
-
-fn draw_legend(edit frame: Frame) {
-  top = page.board_top + grid.rows - legend.size
-  for row, (sample, style, meaning) in legend {
-    frame.put(panel_left, top + row, sample, style)
-    frame.append(" {meaning}", plain)
-  }
 }
 
 fn hint(orders: Orders, drill: Drill) -> List<Text> {

@@ -2,6 +2,7 @@
 import extra/term_ui as ui
 import ./app { App }
 import ./page
+import ./replay_view
 import ./search_view
 
 // This runs again after every key or timer, so change the state only inside a handler, such as
@@ -16,7 +17,17 @@ pub fn show(edit app: App) {
         "Please make the terminal at least {page.columns} by {page.rows}, or press q to quit."
       )
     } else {
-      search_view.show(edit app)
+      show_screen(edit app)
     }
   })
+}
+
+fn show_screen(edit app: App) {
+  match edit app.screen {
+    :searching(search) => search_view.show(edit search)
+    :replaying(replay) => replay_view.show(edit replay)
+  }
+
+  app.replay_if_over()
+  if app.screen is :replaying(_) and ui.is_pressed(:char('r')) { app.start_drill() }
 }

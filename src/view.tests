@@ -1,6 +1,8 @@
 // A Session runs the view with no terminal.
 import ./board
 import ./grid { cell_at }
+import ./replay { Replay }
+import ./search { Search }
 
 type Player { app: App, session: ui.Session, screen: Text = "" }
 
@@ -26,6 +28,16 @@ fn Player.wait(edit self, time: Duration) {
     @session.advance(100ms)
     @look()
   }
+}
+
+fn Player.search(self) -> Search {
+  :searching(current) = @app.screen else panic("no drill is under way")
+  current
+}
+
+fn Player.replay(self) -> Replay {
+  :replaying(current) = @app.screen else panic("there's no replay")
+  current
 }
 
 fn Player.sees(self, text: Str) -> Bool { @screen.contains(text) }
@@ -79,11 +91,11 @@ test "the clock waits while the terminal is too small" {
 test "the cursor moves by arrows or letters, farther with Shift, and stops at the edge" {
   var player = Player()
   player.press("k\x1b[A\x1b[Dh")
-  expect player.app.orders.cursor == cell_at(12, 13)
+  expect player.search().orders.cursor == cell_at(12, 13)
   player.press("K\x1b[1;2C")
-  expect player.app.orders.cursor == cell_at(16, 9)
+  expect player.search().orders.cursor == cell_at(16, 9)
   player.press("JJJLLLL")
-  expect player.app.orders.cursor == cell_at(28, 16)
+  expect player.search().orders.cursor == cell_at(28, 16)
 }
 
 test "Enter adds stops, and sends the patrol off when it's pressed on one again" {
@@ -92,15 +104,15 @@ test "Enter adds stops, and sends the patrol off when it's pressed on one again"
   expect player.sees("P1 standing") and player.sees("Enter again")
   player.press("\r")
   expect player.sees("P1 on a loop")
-  expect player.app.drill.scene.team[0].lap == [13, 12, 13, 14].map(row => cell_at(14, row))
+  expect player.search().drill.scene.team[0].lap == [13, 12, 13, 14].map(row => cell_at(14, row))
 }
 
 test "Backspace takes back a stop, and Esc or choosing somebody else drops the loop" {
   var player = Player()
   player.press("k\rk\r\x7f")
-  expect player.app.orders.stops == [cell_at(14, 14)]
+  expect player.search().orders.stops == [cell_at(14, 14)]
   player.press(each("\x1b", "2", "\t"))
-  expect player.app.orders.stops.is_empty()
+  expect player.search().orders.stops.is_empty()
 }
 
 test "a lookout walks to the post, climbs and watches" {
@@ -116,13 +128,13 @@ test "a lookout walks to the post, climbs and watches" {
 test "nobody can be sent into a wall" {
   var player = Player()
   player.press(each("1", "3") + "j\r")
-  expect player.sees("Nobody can stand there") and player.app.orders.stops.is_empty()
+  expect player.sees("Nobody can stand there") and player.search().orders.stops.is_empty()
 }
 
 test "g jumps to the nearest gate, and then closes it while there are padlocks" {
   var player = Player()
   player.press("hg")
-  expect player.app.orders.cursor == cell_at(10, 14) and player.sees("Spare padlocks: 3")
+  expect player.search().orders.cursor == cell_at(10, 14) and player.sees("Spare padlocks: 3")
   player.press("gLLgKggHHHgg")
   expect player.sees("Spare padlocks: 0") and player.sees("Every padlock is in use")
 }
@@ -132,10 +144,84 @@ test "whatever is pressed, the count is the number of striped cells on the scree
   choices: [u8; 20],
 ) {
   set_time_limit(120s)
-  keys = ["h", "j", "k", "l", "K", "H", "L", "\r", "\r\r", "\t", "g", "gg", "\x7f", ".", "....."]
+  keys = [
+    "h", "j", "k", "l", "K", "H", "L", "\r", "\r\r", "\t", "g", "gg", "\x7f", ".", ".....", "X",
+    "m",
+  ]
   var player = Player(seed)
   for choice in choices {
     player.press(keys[choice % keys.size])
     expect player.count_matches_stripes()
+  }
+}
+
+fn Player.zebra_cell(self) -> Int? {
+  for row, line in @screen.lines()[1..=grid.rows] {
+    if line.char_list().first_items(board.width).find('Z') is some(column) {
+      return cell_at(column / 2, row)
+    }
+  }
+
+  none
+}
+
+// One patrol circles the alpacas, which she can easily get around.
+fn after_leaky_sweep() -> Player {
+  var player = Player()
+  player.press("k\rKkk\rHHhh\rJjj\r\r f")
+  player.wait(48s)
+  player
+}
+
+test "until the drill is over, the screen is the same wherever she hides" {
+  var first = Player(0), second = Player(each(1..4))
+  for keys in ["", "k\rK\r\r", "hgg", "3kkk\r", ".....", "....."] {
+    first.press(keys)
+    second.press(keys)
+    expect first.screen == second.screen and first.zebra_cell() is none
+  }
+}
+
+test "calling it off reveals her, and r starts another drill" {
+  var player = Player()
+  player.press("X ")
+  expect player.sees("You called it off at 0:00, with 101 cells still striped")
+  expect player.sees("She never got through") and player.zebra_cell() is not none
+  player.press("r")
+  expect player.sees("0:00 of 8:00 PAUSED") and player.zebra_cell() is none
+}
+
+test "the replay shows her and the count in each second" {
+  var player = after_leaky_sweep()
+  expect player.sees("Time ran out") and player.sees("Replay 8:00 of 8:00")
+  player.press("\x1b[Hh")
+  for shot in player.replay().film {
+    expect player.zebra_cell() == shot.keeper_at and player.count_matches_stripes()
+    expect player.sees("Replay {page.clock(shot.scene.second)} of")
+    player.press("l")
+  }
+}
+
+test "playing stops at the moment that she got through, and m goes back to it" {
+  var player = after_leaky_sweep()
+  worst = player.replay().worst_slip else panic("she didn't slip")
+  expect player.sees("Your sweep let her through at {page.clock(worst.second)}.")
+  player.press(" ")
+  player.wait(60s)
+  expect player.replay().second == worst.second and player.sees("THE MOMENT: she steps onto")
+
+  player.press(" ")
+  player.wait(60s)
+  expect player.sees("Replay 8:00") and not player.replay().is_playing
+  player.press("m")
+  expect player.replay().second == worst.second
+}
+
+test "n visits each slip in turn" {
+  var player = after_leaky_sweep()
+  expect player.replay().slips.size > 1
+  for slip in player.replay().slips {
+    player.press("n")
+    expect player.replay().second == slip.second and player.sees("last watched at")
   }
 }

@@ -1,0 +1,123 @@
+// The screen and the keys of the replay.
+import extra/term_ui as ui
+import extra/tui { Color, Frame, Style }
+import ./board { Mark }
+import ./film { Slip }
+import ./grid { Cell }
+import ./page
+import ./replay { Replay }
+
+const beat = 120ms
+const stride = 10
+const fresh_trail_seconds = 12
+
+const zebra_color: Color = :numbered(201)
+const zebra_style = Style { color: :numbered(231), background: zebra_color }
+const fresh_trail = Mark { glyph: '●', color: zebra_color }
+const old_trail = Mark { glyph: '•', color: :numbered(176) }
+const slip_style = Style { color: :numbered(16), background: :numbered(226) }
+
+const legend = [
+  ("Z ", zebra_style, "the keeper"),
+  ("•●", Style { color: zebra_color }, "her path so far"),
+  ("! ", slip_style, "she got through"),
+  ("//", board.striped_style, "she could be here"),
+  ("· ", board.watched_style, "watched"),
+]
+
+pub fn show(edit replay: Replay) {
+  for (arrow, letter, capital, sign) in [(tui.Key.left, 'h', 'H', -1), (:right, 'l', 'L', 1)] {
+    if ui.is_pressed(arrow) or ui.is_pressed(:char(letter)) { replay.seek(replay.second + sign) }
+    if ui.is_pressed(arrow, mods: :shift) or ui.is_pressed(:char(capital)) {
+      replay.seek(replay.second + sign * stride)
+    }
+  }
+
+  if ui.is_pressed(:home) { replay.seek(0) }
+  if ui.is_pressed(:end) { replay.seek(replay.last_second()) }
+  if ui.is_pressed(:char('m')) { replay.seek_worst_slip() }
+  if ui.is_pressed(:char('n')) { replay.seek_next_slip() }
+  if ui.is_pressed(:char(' ')) { replay.toggle_play() }
+  if replay.is_playing and ui.every("replay", beat) { replay.advance() }
+
+  page.show((edit frame) => draw(edit frame, replay))
+}
+
+fn draw(edit frame: Frame, replay: Replay) {
+  shot = replay.film[replay.second]
+  clock = "Replay {page.clock(replay.second)} of {page.clock(replay.last_second())}"
+  page.draw_title(edit frame, replay.title, clock)
+
+  tiles = board.tiles(replay.zoo, shot.scene, shot.scene.closed, path_marks(replay))
+  board.draw(edit frame, page.board_top, tiles)
+  page.draw_count(edit frame, shot.scene)
+  for index, member in shot.scene.team {
+    note = if shot.has_seen[index] { "spotted by her" } else { "not spotted yet" }
+    page.draw_member(edit frame, index, member.role, note, page.plain)
+  }
+
+  page.draw_legend(edit frame, legend)
+  page.draw_message(edit frame, [verdict(replay), commentary(replay)])
+  page.draw_keys(edit frame, 0, [
+    ("Space", "play/pause"),
+    ("Left Right", "seek (Shift: far)"),
+    ("m", "the moment"),
+    ("n", "next slip"),
+  ])
+  page.draw_keys(edit frame, 1, [("r", "drill again"), ("q", "quit")])
+}
+
+fn styled_mark(glyph: Char, style: Style) -> Mark {
+  Mark { glyph, color: style.color, background: style.background }
+}
+
+fn path_marks(replay: Replay) -> Map<Cell, Mark> {
+  var marks = Map<Cell, Mark>()
+  for second in 0..replay.second {
+    is_fresh = replay.second - second <= fresh_trail_seconds
+    marks[replay.film[second].keeper_at] = if is_fresh { fresh_trail } else { old_trail }
+  }
+
+  for slip in replay.slips {
+    if slip.second < replay.second {
+      marks[replay.film[slip.second].keeper_at] = styled_mark('!', slip_style)
+    }
+  }
+
+  now = replay.film[replay.second]
+  board.mark_team(edit marks, now.scene)
+  marks[now.keeper_at] = styled_mark('Z', zebra_style)
+  marks
+}
+
+fn verdict(replay: Replay) -> Text {
+  time = page.clock(replay.last_second())
+  count = replay.film[replay.last_second()].scene.striped_count()
+  left = "{count.with_noun("cell", "cells")} still striped"
+  match replay.outcome {
+    :found if count == 0 => "A CLEAN SWEEP! You found her at {time}, with nowhere left to hide."
+    :found => "FOUND HER at {time}, with {left}. Can you clear them all?"
+    :out_of_time => "SHE GOT AWAY. Time ran out with {left}."
+    :called_off => "SHE GOT AWAY. You called it off at {time}, with {left}."
+  }
+}
+
+fn commentary(replay: Replay) -> Text {
+  if replay.current_slip() is some(slip) { return describe(slip, replay) }
+  worst = replay.worst_slip
+    else return "She never got through your sweep: she kept to ground that you hadn't searched."
+
+  "Your sweep let her through at {page.clock(worst.second)}. Press m to see that moment."
+}
+
+fn describe(slip: Slip, replay: Replay) -> Text {
+  lead = if slip == replay.worst_slip { "THE MOMENT:" } else { "A slip:" }
+  time = page.clock(slip.held_at)
+  match film.cause(slip, replay.film, replay.zoo) {
+    :gate_opened => "{lead} she walks through a gate that you had closed until {time}."
+    :looked_away(index) => {
+      role = replay.film[slip.held_at].scene.team[index].role
+      "{lead} she steps onto ground that {role.name} {index + 1} last watched at {time}."
+    }
+  }
+}
