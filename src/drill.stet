@@ -108,6 +108,12 @@ pub fn Drill.released_film(self) -> Film? {
   if @outcome is none { none } else { @film }
 }
 
+pub fn Drill.striped_count_at(self, second: Size) -> Size {
+  require second <= @scene.second
+
+  @film[second].scene.striped_count()
+}
+
 pub fn Drill.send_patrol(edit self, member: Size, stops: [Cell]) {
   require member < @scene.team.size and @scene.team[member].role is :patrol
   require not stops.is_empty() and stops.all(stop => not @zoo.is_wall(stop))

@@ -6,6 +6,7 @@ import ./film { Slip }
 import ./grid { Cell }
 import ./page
 import ./replay { Replay }
+import ./timeline
 
 const beat = 120ms
 const stride = 10
@@ -57,6 +58,7 @@ fn draw(edit frame: Frame, replay: Replay) {
   }
 
   page.draw_legend(edit frame, legend)
+  draw_timeline(edit frame, replay)
   page.draw_message(edit frame, [verdict(replay), commentary(replay)])
   page.draw_keys(edit frame, 0, [
     ("Space", "play/pause"),
@@ -65,6 +67,20 @@ fn draw(edit frame: Frame, replay: Replay) {
     ("n", "next slip"),
   ])
   page.draw_keys(edit frame, 1, [("r", "drill again"), ("q", "quit")])
+}
+
+fn draw_timeline(edit frame: Frame, replay: Replay) {
+  length = replay.last_second()
+  timeline.draw(edit frame, length, length, second => replay.film[second].scene.striped_count())
+  for slip in replay.slips {
+    timeline.point_at(edit frame, length, slip.second, "!", page.dim)
+  }
+
+  if replay.worst_slip is some(worst) {
+    timeline.point_at(edit frame, length, worst.second, "!", slip_style)
+  }
+
+  timeline.point_at(edit frame, length, replay.second, "^", page.bold)
 }
 
 fn styled_mark(glyph: Char, style: Style) -> Mark {

@@ -8,6 +8,7 @@ import ./orders { Orders }
 import ./page { panel_left, plain }
 import ./search { Search }
 import ./staff { Member }
+import ./timeline
 
 table Direction | arrow: Key | letter: Char | capital: Char | columns: Int | rows: Int {
   left          | :left      | 'h'          | 'H'           | -1           | 0
@@ -72,6 +73,12 @@ fn draw(edit frame: Frame, search: Search) {
   page.draw_count(edit frame, drill.scene)
   draw_team(edit frame, search.orders, drill)
   page.draw_legend(edit frame, legend)
+  timeline.draw(
+    edit frame,
+    drill.level.seconds,
+    drill.scene.second,
+    second => drill.striped_count_at(second),
+  )
 
   if search.orders.refusal is some(refusal) {
     page.draw_message(edit frame, [refusal.message], Style { color: :red, bold: true })

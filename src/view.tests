@@ -225,3 +225,8 @@ test "n visits each slip in turn" {
     expect player.replay().second == slip.second and player.sees("last watched at")
   }
 }
+
+test "the replay's chart points at the slips, and at the second that's showing" {
+  marks = after_leaky_sweep().screen.lines()[grid.rows + 2]
+  expect marks.contains("!") and marks.find('^') == board.width - 1
+}
