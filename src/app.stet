@@ -3,21 +3,21 @@ import ./levels
 import ./replay { Replay }
 import ./search { Search }
 
-pub type Screen = searching(Search) | replaying(Replay)
+pub type Screen = choosing_zoo | searching(Search) | replaying(Replay)
 
 pub type App {
-  pub screen: Screen,
+  pub screen: Screen = :choosing_zoo,
+  // A position in `levels.all`.
+  pub level: Size = 0,
   // It changes for each drill, so that she hides somewhere new.
   seed: Int,
 }
 
-pub fn App.new(seed: Int) -> App {
-  App { screen: :searching(Search.new(levels.petting_corner, seed)), seed }
-}
+pub fn App.new(seed: Int) -> App { App { seed } }
 
 pub fn App.start_drill(edit self) {
+  @screen = :searching(Search.new(levels.all[@level], @seed))
   @seed = @seed +% 1
-  @screen = :searching(Search.new(levels.petting_corner, @seed))
 }
 
 pub fn App.replay_if_over(edit self) {

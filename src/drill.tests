@@ -86,10 +86,11 @@ fn places(scene: Scene) -> Set<(Int, Int)> {
 
 test "under any orders, the stripes are where a crowd of keepers could be" (
   seed: Int,
+  level: u8,
   orders: [Order; 6],
 ) {
   set_time_limit(120s)
-  var drill = Drill.new(levels.petting_corner, seed)
+  var drill = Drill.new(levels.all[level % levels.all.size], seed)
   var crowd = places(drill.scene)
   for order in orders {
     drill.give(order)

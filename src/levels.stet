@@ -1,7 +1,8 @@
-// The zoos that can be played.
+// The zoos that can be played. levels.tests has a way to sweep each one clean.
 
 pub data Level {
   name: Text,
+  tip: Text = "",
   patrols: Size,
   lookouts: Size,
   // How many gates can be closed at once.
@@ -10,8 +11,11 @@ pub data Level {
   drawing: Text,
 }
 
-pub const petting_corner = Level {
+pub const all: List<Level> = [petting_corner, savanna_walk, the_wetlands]
+
+const petting_corner = Level {
   name: "Petting Corner",
+  tip: "Shut the three gates around the pond, and send a patrol up each side.",
   patrols: 2,
   lookouts: 1,
   padlocks: 3,
@@ -33,6 +37,62 @@ pub const petting_corner = Level {
     ########  ,,,,,,,,,,,,,,,,,,  ,,,,,,,,,,,,,,,,,,  ########
     ########            []              []            ########
     ##########################  @@  ##########################
+    ##########################################################
+    """,
+}
+
+const savanna_walk = Level {
+  name: "Savanna Walk",
+  tip: "One patrol can chase her around a pen all day. It takes two to close a ring.",
+  patrols: 3,
+  lookouts: 1,
+  padlocks: 3,
+  seconds: 600,
+  drawing: """
+    ##########################################################
+    ##                []                  []                ##
+    ##  ,,,,,,,,,,,,  ##  ,,,,,,,,,,,,,,  ##  ,,,,,,,,,,,,  ##
+    ##  ,,,LIONS,,,,      ,,,GIRAFFES,,,      ,,,RHINOS,,,  ##
+    ##  ,,,,,,,,,,,,  ##  ,,,,,,,,,,,,,,  ##  ,,,,,,,,,,,,  ##
+    ##  ,,,,,,,,,,,,  ##                  ##  ,,,,,,,,,,,,  ##
+    ##                ##    ~~~~~~~~~~    ##                ##
+    ########[]##########    ~~~~~~~~~~    ##########[]########
+    ##                []    ~~~~~~~~~~    []                ##
+    ##  ,,,,,,,,,,,,  ##                  ##  ,,,,,,,,,,,,  ##
+    ##  ,,,,,,,,,,,,  ##########  ##########  ,,,,,,,,,,,,  ##
+    ##  ,,,HIPPOS,,,  ##      ##  ##      ##  ,,MEERKATS,,  ##
+    ##  ,,,,,,,,,,,,  ##  ##          ##  ##  ,,,,,,,,,,,,  ##
+    ##                ##########  ##########                ##
+    ######  ######      []              []      ######  ######
+    ##          ##############  @@  ##############          ##
+    ##########################################################
+    """,
+}
+
+const the_wetlands = Level {
+  name: "The Wetlands",
+  tip: "A lookout sees across water, and can hold several boardwalks at once.",
+  patrols: 2,
+  lookouts: 2,
+  padlocks: 2,
+  seconds: 600,
+  drawing: """
+    ##########################################################
+    ##            []              ##              []        ##
+    ##  ,,,,,,,,  ##    ~~~~~~    ##  ,,,,,,,,,,  ##  ####  ##
+    ##  ,OTTERS,        ~~~~~~        ,,TAPIRS,,      ##    ##
+    ##  ,,,,,,,,  ##    ~~~~~~    ##  ,,,,,,,,,,  ##  ##  ####
+    ##            ##              ##              ##        ##
+    ######  ##############[]############  ##############  ####
+    ##              ~~~~~~  ~~~~~~~~~~~~  ~~~~~~            ##
+    ##  ,,,,,,,,,,  ~~~~~~  ~~~~~~~~~~~~  ~~~~~~  ,,,,,,,,  ##
+    ##  FLAMINGOS,                                ,CRANES,  ##
+    ##  ,,,,,,,,,,  ~~~~~~~~~~~~  ~~~~~~~~~~~~~~  ,,,,,,,,  ##
+    ##              ~~~~~~~~~~~~  ~~~~~~~~~~~~~~            ##
+    ####[]######  ##############  ##############  ######[]####
+    ##        ##      ,,,,,,,,      ,,,,,,,,,,    ##        ##
+    ##  ####  ##  ##  ,CROCS,,      ,PELICANS,  ####  ####  ##
+    ##            ##            @@              []          ##
     ##########################################################
     """,
 }

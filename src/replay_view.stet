@@ -66,7 +66,7 @@ fn draw(edit frame: Frame, replay: Replay) {
     ("m", "the moment"),
     ("n", "next slip"),
   ])
-  page.draw_keys(edit frame, 1, [("r", "drill again"), ("q", "quit")])
+  page.draw_keys(edit frame, 1, [("r", "drill again"), ("z", "choose a zoo"), ("q", "quit")])
 }
 
 fn draw_timeline(edit frame: Frame, replay: Replay) {

@@ -18,7 +18,7 @@ test "nobody sees far around a corner" {
 
 // Otherwise the keeper could swap places with a patrol, and pass through it.
 test "everybody sees the cells that they could step to" {
-  zoo = Zoo.new(levels.petting_corner.drawing)
+  zoo = Zoo.new(levels.all[each(0..levels.all.size)].drawing)
   for from in 0..cell_count {
     for to in grid.steps_from(from) { expect zoo.is_wall(to) or can_see(zoo, from, to, 1) }
   }

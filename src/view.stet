@@ -1,6 +1,7 @@
 // Chooses what the screen shows.
 import extra/term_ui as ui
 import ./app { App }
+import ./menu_view
 import ./page
 import ./replay_view
 import ./search_view
@@ -24,10 +25,14 @@ pub fn show(edit app: App) {
 
 fn show_screen(edit app: App) {
   match edit app.screen {
+    :choosing_zoo => menu_view.show(edit app)
     :searching(search) => search_view.show(edit search)
     :replaying(replay) => replay_view.show(edit replay)
   }
 
   app.replay_if_over()
-  if app.screen is :replaying(_) and ui.is_pressed(:char('r')) { app.start_drill() }
+  if app.screen is :replaying(_) {
+    if ui.is_pressed(:char('r')) { app.start_drill() }
+    if ui.is_pressed(:char('z')) { app.screen = :choosing_zoo }
+  }
 }

@@ -6,9 +6,10 @@ import ./search { Search }
 
 type Player { app: App, session: ui.Session, screen: Text = "" }
 
+// Starts a drill in the first zoo.
 fn Player.new(seed: Int = 0) -> Player {
   var player = Player { app: App.new(seed), session: ui.Session.new((80, 24)) }
-  player.look()
+  player.press("\r")
   player
 }
 
@@ -229,4 +230,13 @@ test "n visits each slip in turn" {
 test "the replay's chart points at the slips, and at the second that's showing" {
   marks = after_leaky_sweep().screen.lines()[grid.rows + 2]
   expect marks.contains("!") and marks.find('^') == board.width - 1
+}
+
+test "z leads from the replay to the list of zoos" {
+  (keys, animal) = each(("", "GOATS"), ("j", "LIONS"), ("\x1b[A", "OTTERS"), ("jjj", "GOATS"))
+  var player = Player()
+  player.press("Xz")
+  expect player.sees("Once a year") and player.sees("2 patrols, 1 lookout, 3 padlocks")
+  player.press(keys + "\r")
+  expect player.sees(animal) and player.count_matches_stripes()
 }

@@ -29,7 +29,12 @@ fn main() {
   :started(child) = exec.start(program, options) else panic("it didn't start")
   terminal = Exec.stream(child, :input) else panic("it has no terminal")
   var screen = tui.Pane.new(80, 24, 0)
+  wait_for(terminal, edit screen, "Petting Corner")
+  terminal.add("\r ".bytes)
   wait_for(terminal, edit screen, "GOATS")
+  wait_for(terminal, edit screen, "0:02 of 8:00")
+  terminal.add("X".bytes)
+  wait_for(terminal, edit screen, "SHE GOT AWAY")
   terminal.add("q".bytes)
 
   // Read to the end, since it can't end while the terminal's buffer is full.
