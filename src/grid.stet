@@ -20,6 +20,12 @@ pub fn cell_at(column: Int, row: Int) -> Cell {
   row * columns + column
 }
 
+// Returns the cell that's this far right of and below another, or none if it's off the grid.
+pub fn offset(from: Cell, across: Int, down: Int) -> Cell? {
+  (column, row) = (column_of(from) + across, row_of(from) + down)
+  if 0 <= column < columns and 0 <= row < rows { cell_at(column, row) } else { none }
+}
+
 pub fn distance_squared(from: Cell, to: Cell) -> Int {
   (column_of(to) - column_of(from)).pow(2) + (row_of(to) - row_of(from)).pow(2)
 }

@@ -1,8 +1,9 @@
 // Giving orders: the cursor, who is selected, and the loop that's being drawn.
 import ./drill { Drill }
-import ./grid { Cell, cell_count, column_of, row_of }
+import ./grid { Cell, cell_count }
 import ./paths
 import ./staff { Role }
+import ./zoo { Zoo }
 
 pub table Refusal | message: Str {
   not_a_path      | "Nobody can stand there. Move the cursor onto a path."
@@ -24,10 +25,29 @@ pub fn Orders.selected_role(self, drill: Drill) -> Role { drill.scene.team[@sele
 
 pub fn Orders.move_cursor(edit self, across: Int, down: Int) {
   @refusal = none
-  @cursor = grid.cell_at(
-    (column_of(@cursor) + across).clamp(0, grid.columns - 1),
-    (row_of(@cursor) + down).clamp(0, grid.rows - 1),
-  )
+  if grid.offset(@cursor, across, down) is some(next) { @cursor = next }
+}
+
+// Moves the cursor in a straight line to the next corner, side path, gate or dead end. It jumps
+// over walls.
+pub fn Orders.run_cursor(edit self, zoo: Zoo, across: Int, down: Int) {
+  @refusal = none
+  var at = @cursor
+  while grid.offset(at, across, down) is some(next) {
+    is_landing = zoo.is_wall(at)
+    at = next
+    if zoo.is_wall(at) { continue }
+
+    @cursor = at
+    is_passage = is_open_at(zoo, at, across, down)
+      and not is_open_at(zoo, at, down, across)
+      and not is_open_at(zoo, at, -down, -across)
+    if is_landing or not is_passage or zoo.ground[at] is :gateway { return }
+  }
+}
+
+fn is_open_at(zoo: Zoo, from: Cell, across: Int, down: Int) -> Bool {
+  grid.offset(from, across, down) is some(cell) and not zoo.is_wall(cell)
 }
 
 // Choosing somebody else drops a loop that's half drawn.
@@ -55,6 +75,7 @@ pub fn Orders.confirm(edit self, edit drill: Drill) {
   } else if @selected_role(drill) is :lookout {
     drill.post_lookout(@selected, @cursor)
   } else if @stops.has(@cursor) {
+    // allow(slow-guard): it checks a few stops, once for each order
     drill.send_patrol(@selected, replace(edit @stops, []))
   } else {
     @stops.push(@cursor)

@@ -17,9 +17,6 @@ table Direction | arrow: Key | letter: Char | capital: Char | columns: Int | row
   right         | :right     | 'l'          | 'L'           | 1            | 0
 }
 
-// How far the cursor goes with Shift held.
-const stride = 4
-
 const legend = [
   ("//", board.striped_style, "she could be here"),
   ("//", board.leak_style, "just leaked back"),
@@ -46,7 +43,7 @@ fn handle_order_keys(edit orders: Orders, edit drill: Drill) {
     }
 
     if ui.is_pressed(way.arrow, mods: :shift) or ui.is_pressed(:char(way.capital)) {
-      orders.move_cursor(way.columns * stride, way.rows * stride)
+      orders.run_cursor(drill.zoo, way.columns, way.rows)
     }
   }
 
@@ -87,7 +84,7 @@ fn draw(edit frame: Frame, search: Search) {
   }
 
   page.draw_keys(edit frame, 0, [
-    ("Arrows", "move (Shift: far)"),
+    ("Arrows", "move (Shift: run)"),
     ("1-{drill.scene.team.size}", "choose staff"),
     ("Enter", "stop or post"),
     ("g", "gate"),

@@ -89,14 +89,29 @@ test "the clock waits while the terminal is too small" {
   expect player.sees("0:00 of") and player.count_matches_stripes()
 }
 
-test "the cursor moves by arrows or letters, farther with Shift, and stops at the edge" {
+test "the cursor moves by arrows or letters, and stops at the edge" {
   var player = Player()
   player.press("k\x1b[A\x1b[Dh")
   expect player.search().orders.cursor == cell_at(12, 13)
-  player.press("K\x1b[1;2C")
-  expect player.search().orders.cursor == cell_at(16, 9)
-  player.press("JJJLLLL")
+  player.press("j".repeat(9) + "l".repeat(30))
   expect player.search().orders.cursor == cell_at(28, 16)
+}
+
+test "with Shift, the cursor runs to the next gate, corner or side path, and jumps walls" {
+  var player = Player()
+  player.press("kh")
+  for (key, column, row) in [
+    ("H", 10, 14),
+    ("\x1b[1;2D", 4, 14),
+    ("H", 4, 14),
+    ("K", 4, 12),
+    ("L", 14, 12),
+    ("K", 14, 10),
+    ("K", 14, 6),
+  ] {
+    player.press(key)
+    expect player.search().orders.cursor == cell_at(column, row)
+  }
 }
 
 test "Enter adds stops, and sends the patrol off when it's pressed on one again" {
@@ -136,7 +151,7 @@ test "g jumps to the nearest gate, and then closes it while there are padlocks" 
   var player = Player()
   player.press("hg")
   expect player.search().orders.cursor == cell_at(10, 14) and player.sees("Spare padlocks: 3")
-  player.press("gLLgKggHHHgg")
+  player.press("gLLLLgKggKHgg")
   expect player.sees("Spare padlocks: 0") and player.sees("Every padlock is in use")
 }
 
@@ -169,7 +184,7 @@ fn Player.zebra_cell(self) -> Int? {
 // One patrol circles the alpacas, which she can easily get around.
 fn after_leaky_sweep() -> Player {
   var player = Player()
-  player.press("k\rKkk\rHHhh\rJjj\r\r f")
+  player.press("k\rkkkkkkhh\rHH\rJJ\r\r f")
   player.wait(48s)
   player
 }
