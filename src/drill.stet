@@ -31,16 +31,29 @@ pub type Drill {
   // She's never in a wall or a closed gate, and never jumps over one.
   claim is_open(@zoo, @scene.closed, @keeper.at)
   claim every method { is_step(old @keeper.at, @keeper.at) }
+  // She only moves, and the stripes only change, as a second passes.
+  claim every method except [advance] {
+    @keeper == old @keeper
+      and @scene.striped == old @scene.striped
+      and @scene.closed == old @scene.closed
+  }
+  claim every method { @zoo == old @zoo }
   // The film has her true place in each second, and none is changed afterward.
   claim @film.size == @scene.second + 1 and @film[@film.size - 1].keeper_at == @keeper.at
   claim every method {
     @film.size >= old @film.size
       and every second in 0..old @film.size { @film[second] == (old @film)[second] }
-      and (@film.size > old @film.size or @keeper.at == old @keeper.at)
       and @film.size <= old @film.size + 1
   }
 
 pub fn Drill.new(level: Level, seed: Int) -> Drill {
+  claim result.outcome is none
+  claim every cell in 0..cell_count {
+    result.scene.striped[cell]
+      == (not result.zoo.is_wall(cell)
+        and not result.scene.team.any(member => member.sees(result.zoo, cell)))
+  }
+
   zoo = Zoo.new(level.drawing)
   team = List.filled(level.patrols, Member.new(:patrol, zoo.entrance))
     + List.filled(level.lookouts, Member.new(:lookout, zoo.entrance))
@@ -77,6 +90,15 @@ pub fn Drill.advance(edit self) {
     @scene.closed == old @padlocked
       and stripes.is_spread(old @scene.striped, @scene.striped, @zoo, @scene.closed, @scene.watched)
   }
+
+  claim if old @outcome is none {
+    every cell in 0..cell_count {
+      @scene.watched[cell] == @scene.team.any(member => member.sees(@zoo, cell))
+    }
+  }
+
+  // What the player sees next doesn't depend on where she is.
+  claim if old @outcome is none { @scene == (old @scene).next(@zoo, old @padlocked) }
 
   // She chooses from where the staff are before they move.
   claim if old @outcome is none {

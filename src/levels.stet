@@ -15,7 +15,7 @@ pub const all: List<Level> = [petting_corner, savanna_walk, the_wetlands]
 
 const petting_corner = Level {
   name: "Petting Corner",
-  tip: "Shut the three gates around the pond, and send a patrol up each side.",
+  tip: "Shut the gates around the pond, sweep up both sides, then search the pond.",
   patrols: 2,
   lookouts: 1,
   padlocks: 3,

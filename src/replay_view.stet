@@ -90,8 +90,11 @@ fn styled_mark(glyph: Char, style: Style) -> Mark {
 fn path_marks(replay: Replay) -> Map<Cell, Mark> {
   var marks = Map<Cell, Mark>()
   for second in 0..replay.second {
+    cell = replay.film[second].keeper_at
+    if replay.zoo.ground[cell] is :gateway { continue }  // It would hide whether the gate is open.
+
     is_fresh = replay.second - second <= fresh_trail_seconds
-    marks[replay.film[second].keeper_at] = if is_fresh { fresh_trail } else { old_trail }
+    marks[cell] = if is_fresh { fresh_trail } else { old_trail }
   }
 
   for slip in replay.slips {
@@ -112,7 +115,7 @@ fn verdict(replay: Replay) -> Text {
   left = "{count.with_noun("cell", "cells")} still striped"
   match replay.outcome {
     :found if count == 0 => "A CLEAN SWEEP! You found her at {time}, with nowhere left to hide."
-    :found => "FOUND HER at {time}, with {left}. Can you clear them all?"
+    :found => "FOUND HER at {time}, with {left}."
     :out_of_time => "SHE GOT AWAY. Time ran out with {left}."
     :called_off => "SHE GOT AWAY. You called it off at {time}, with {left}."
   }

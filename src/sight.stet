@@ -8,15 +8,20 @@ pub fn is_within(from: Cell, to: Cell, radius: Int) -> Bool {
   grid.distance_squared(from, to) <= radius * (radius + 1)
 }
 
-// Whether nothing blocks the cells after `from` on a straight line to `to`.
+// Whether nothing blocks the cells after `from` on a straight line to `to`. Where the line runs
+// exactly between two cells, it takes both to block it, so that no direction is favored.
 fn is_line_clear(zoo: Zoo, from: Cell, to: Cell) -> Bool {
   across = column_of(to) - column_of(from)
   down = row_of(to) - row_of(from)
   length = max(across.abs(), down.abs())
   for step in 1..=length {
-    column = column_of(from) + (2 * across * step + length).floor_div(2 * length)
-    row = row_of(from) + (2 * down * step + length).floor_div(2 * length)
-    if zoo.ground[grid.cell_at(column, row)].blocks_sight { return false }
+    is_blocked = [length - 1, length].all(half => {
+      column = column_of(from) + (2 * across * step + half).floor_div(2 * length)
+      row = row_of(from) + (2 * down * step + half).floor_div(2 * length)
+      zoo.ground[grid.cell_at(column, row)].blocks_sight
+    })
+
+    if is_blocked { return false }
   }
 
   true

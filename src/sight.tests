@@ -23,3 +23,9 @@ test "everybody sees the cells that they could step to" {
     for to in grid.steps_from(from) { expect zoo.is_wall(to) or can_see(zoo, from, to, 1) }
   }
 }
+
+test "a nook looks the same whether it opens upward or downward" {
+  (drawing, from, to) =
+    each(("@@    \n####  ", 0, cell_at(2, 1)), ("####  \n@@    ", cell_at(0, 1), 2))
+  expect can_see(Zoo.new(drawing), from, to, 3) and can_see(Zoo.new(drawing), to, from, 3)
+}

@@ -6,7 +6,7 @@ import ./page
 
 const top = page.board_top + grid.rows
 const last_column = board.width - 1
-const bars = ["_", "▁", "▂", "▃", "▄", "▅", "▆", "▇", "█"]
+const bars = ["_", "▁", "▂", "▃", "▄", "▅", "▆", "▇"]
 
 // Returns the chart for a drill of `length` seconds, as far as `now`. Only a count of 0 has no bar.
 fn chart(length: Size, now: Size, count_at: fn(Size) -> Size) -> Text {
@@ -29,6 +29,6 @@ pub fn point_at(edit frame: Frame, length: Size, second: Size, mark: Str, style:
 }
 
 test "the chart goes as far as the drill has, and is scaled to its highest count" {
-  expect chart(last_column, 3, second => [80, 40, 1, 0][second]) == "█▄▁_"
-  expect chart(0, 0, _ => 5) == "█".repeat(board.width)
+  expect chart(last_column, 3, second => [80, 40, 1, 0][second]) == "▇▄▁_"
+  expect chart(0, 0, _ => 5) == "▇".repeat(board.width)
 }

@@ -201,7 +201,7 @@ test "until the drill is over, the screen is the same wherever she hides" {
 test "calling it off reveals her, and r starts another drill" {
   var player = Player()
   player.press("X ")
-  expect player.sees("You called it off at 0:00, with 101 cells still striped")
+  expect player.sees("You called it off at 0:00, with 99 cells still striped")
   expect player.sees("She never got through") and player.zebra_cell() is not none
   player.press("r")
   expect player.sees("0:00 of 8:00 PAUSED") and player.zebra_cell() is none
@@ -254,4 +254,25 @@ test "z leads from the replay to the list of zoos" {
   expect player.sees("Once a year") and player.sees("2 patrols, 1 lookout, 3 padlocks")
   player.press(keys + "\r")
   expect player.sees(animal) and player.count_matches_stripes()
+}
+
+fn Player.press_at(edit self, places: [(Int, Int)], keys: Str) {
+  for (column, row) in places {
+    cursor = @search().orders.cursor
+    (across, down) = (column - grid.column_of(cursor), row - grid.row_of(cursor))
+    @press((if across < 0 { "h" } else { "l" }).repeat(across.abs()))
+    @press((if down < 0 { "k" } else { "j" }).repeat(down.abs()) + keys)
+  }
+}
+
+test "following the first zoo's tip finds her, wherever she hides" {
+  set_time_limit(120s)
+  var player = Player(each(0..4))
+  player.press_at([(8, 8), (14, 5), (20, 8)], "g")
+  player.press_at([(2, 12), (2, 4), (14, 2), (9, 8), (9, 8)], "\r")
+  player.press("2")
+  player.press_at([(26, 12), (26, 4), (14, 2), (19, 8), (19, 8)], "\r")
+  player.press("f ")
+  player.wait(12s)
+  expect player.sees("FOUND HER at")
 }

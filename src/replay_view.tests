@@ -1,0 +1,32 @@
+import ./drill { Drill }
+import ./levels { Level }
+
+fn corridor(drawing: Str) -> Drill {
+  Drill.new(Level { name: "Test", patrols: 1, lookouts: 0, padlocks: 1, seconds: 200, drawing }, 0)
+}
+
+fn replay_at_end(take drill: Drill) -> Replay {
+  while drill.outcome is none { drill.advance() }
+  Replay.of(drill) else panic("it's over")
+}
+
+test "finding her with no stripes left is a clean sweep" {
+  var drill = corridor("@@" + "  ".repeat(19))
+  drill.send_patrol(0, [19])
+  replay = replay_at_end(drill)
+  expect verdict(replay) == "A CLEAN SWEEP! You found her at 0:16, with nowhere left to hide."
+  expect commentary(replay).starts_with("She never got through")
+}
+
+test "a gate that was opened again gets the blame" {
+  var drill = corridor("@@" + "  ".repeat(14) + "[]" + "  ".repeat(12))
+  _ = drill.toggle_gate(15)
+  for _ in 0..5 { drill.advance() }
+  _ = drill.toggle_gate(15)
+
+  var replay = replay_at_end(drill)
+  replay.seek_worst_slip()
+  expect replay.film[replay.second].keeper_at == 15
+  expect commentary(replay)
+    == "THE MOMENT: she walks through a gate that you had closed until 0:05."
+}
