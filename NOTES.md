@@ -17,3 +17,18 @@
 5. A patrol that she hasn't seen makes no difference to her route.
 6. Nothing on the screen gives her away until the drill is over.
 7. The replay shows the path that she really took, and a moment at which she really got through.
+
+## Other rules
+- A gate swings at the next second, and not when its key is pressed. If she's in the gateway then,
+  she steps out on either side, and so do the stripes.
+- She spots staff up to 12 cells away along a clear line. Over hedges, she spots a patrol within 5
+  cells and a lookout within 8.
+- She starts on a striped cell, more often far from the entrance, and picks a new hiding place every
+  45 seconds. She plans 40 seconds ahead, and takes the gates to stay as they are.
+- Staff start at the entrance, and take the shortest way between stops. A patrol with one stop
+  stands there. Choosing somebody else drops a loop that's half drawn.
+- A slip is a step, unseen, onto ground that was watched or gated since her last crossing. Crossings
+  within 10 seconds of each other count as one slip. Of two equally bad slips, the later is shown.
+- A second of the drill takes 0.4 seconds, or 0.1 at the fast speed.
+- In a terminal that's smaller than 80 by 24, the map is hidden and the clock waits.
+- Each drill after the first uses the next seed. Nothing is saved.
