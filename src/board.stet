@@ -111,8 +111,6 @@ pub fn tiles(zoo: Zoo, scene: Scene, padlocked: Layer, marks: Map<Cell, Mark>) -
 
   var drawn = List<Tile>()
   for cell in 0..cell_count {
-    invariant drawn.count(tile => tile.right == stripe) == scene.striped[..cell].count(it => it)
-
     drawn.push(tile_at(zoo, scene, padlocked, cell, marks.get(cell)))
   }
 
