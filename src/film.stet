@@ -22,10 +22,11 @@ const getaway_seconds = 10
 
 fn holds(scene: Scene, cell: Cell) -> Bool { scene.watched[cell] or scene.closed[cell] }
 
-pub spec fn is_real(slip: Slip, film: Film) -> Bool {
-  slip.held_at < slip.second < film.size
-    and holds(film[slip.held_at].scene, film[slip.second].keeper_at)
-    and film[slip.second].scene.striped[film[slip.second].keeper_at]
+spec fn is_real(slip: Slip, film: Film) -> Bool {
+  if not slip.held_at < slip.second < film.size { return false }
+  cell = film[slip.second].keeper_at
+  earlier = film[slip.held_at].scene
+  (earlier.watched[cell] or earlier.closed[cell]) and film[slip.second].scene.striped[cell]
 }
 
 // Returns the times that she got through, in order. Once she has, the clearing that was done before

@@ -30,7 +30,7 @@ fn show_screen(edit app: App) {
     :replaying(replay) => replay_view.show(edit replay)
   }
 
-  app.replay_if_over()
+  app.replay_if_over()  // This needs no handler, since doing it twice changes nothing more.
   if app.screen is :replaying(_) {
     if ui.is_pressed(:char('r')) { app.start_drill() }
     if ui.is_pressed(:char('z')) { app.screen = :choosing_zoo }
