@@ -19,21 +19,24 @@ pub const plain = Style {}
 pub const bold = Style { bold: true }
 pub const dim = Style { dim: true }
 
-// Draws a page in the middle of the terminal.
+// Draws a page in the middle of the terminal. What runs off the page isn't cut until it reaches the
+// terminal's edge, so a test on a large terminal can see it.
 pub fn show(draw: fn(edit Frame)) {
   ui.canvas((edit screen) => {
-    var frame = Frame.new((columns, rows))
+    (left, top) = (max(screen.columns - columns, 0) / 2, max(screen.rows - rows, 0) / 2)
+    var frame = Frame.new((screen.columns - left, screen.rows - top))
     draw(edit frame)
-    screen.put_frame(max(screen.columns - columns, 0) / 2, max(screen.rows - rows, 0) / 2, frame)
+    screen.put_frame(left, top, frame)
   })
 }
 
 pub fn clock(seconds: Int) -> Text { "{seconds / 60}:{(seconds % 60).zero_pad(2)}" }
 
+// The status is above the panel, and starts farther left if it's too long to fit there.
 pub fn draw_title(edit frame: Frame, subtitle: Str, status: Str) {
   frame.put(0, 0, "Zebra Suit Drill", bold)
   frame.append("  {subtitle}", plain)
-  frame.put(panel_left, 0, status, bold)
+  frame.put(min(panel_left, columns - status.char_count()), 0, status, bold)
 }
 
 pub fn draw_count(edit frame: Frame, scene: Scene) {

@@ -1,15 +1,22 @@
 // A Session runs the view with no terminal.
 import ./board
 import ./grid { cell_at }
+import ./levels
 import ./replay { Replay }
 import ./search { Search }
 
 type Player { app: App, session: ui.Session, screen: Text = "" }
 
-// Starts a drill in the first zoo.
-fn Player.new(seed: Int = 0) -> Player {
-  var player = Player { app: App.new(seed), session: ui.Session.new((80, 24)) }
-  player.press("\r")
+fn Player.at_menu(seed: Int = 0, size: (Int, Int) = (80, 24)) -> Player {
+  var player = Player { app: App.new(seed), session: ui.Session.new(size) }
+  player.look()
+  player
+}
+
+// Starts a drill, in the first zoo unless another is given.
+fn Player.new(seed: Int = 0, level: Size = 0, size: (Int, Int) = (80, 24)) -> Player {
+  var player = Player.at_menu(seed, size)
+  player.press("j".repeat(level) + "\r")
   player
 }
 
@@ -275,4 +282,52 @@ test "following the first zoo's tip finds her, wherever she hides" {
   player.press("f ")
   player.wait(12s)
   expect player.sees("FOUND HER at")
+}
+
+// This leaves 40 columns to each side of the page, and 8 rows above and below it.
+const large_terminal = (160, 40)
+
+// Presses keys on a large terminal, and expects nothing to show outside the middle 80 by 24.
+fn Player.press_and_check_margins(edit self, keys: Str) {
+  @press(keys)
+  for row, line in @screen.lines() {
+    if line.is_blank() { continue }
+    expect 8 <= row < 32 and line.starts_with(" ".repeat(40))
+    expect line.trim_end().char_count() <= 120
+  }
+}
+
+test "nothing runs off the page in the list of zoos" {
+  var player = Player.at_menu(size: large_terminal)
+  for _ in levels.all { player.press_and_check_margins("j") }
+}
+
+test "nothing runs off the page as orders are given and refused, or when it's called off" {
+  var player = Player(level: each(0..levels.all.size), size: large_terminal)
+  for keys in ["", "j\r", "kk\r", "K\r\r", "\t\r\r", "\t\r\r", "\t\r\r", "gg", ".", "f ", "X"] {
+    player.press_and_check_margins(keys)
+  }
+
+  expect player.sees("You called it off")
+}
+
+test "when the clock runs out, the replay has the whole time, and nothing runs off the page" {
+  set_time_limit(120s)
+  (level, title) = each((0, "8:00 of 8:00"), (1, "10:00 of 10:00"), (2, "10:00 of 10:00"))
+  var player = Player(level: level, size: large_terminal)
+  player.press("k\rK\r\r")
+  player.press_and_check_margins(".".repeat(levels.all[level].seconds - 1))
+  player.press_and_check_margins(".")
+  expect player.sees("Time ran out") and player.sees("Replay {title}")
+  for _ in player.replay().slips { player.press_and_check_margins("n") }
+
+  player.session.resize((80, 24))
+  player.press("\x1b[F")
+  expect player.sees("Replay {title}")
+}
+
+test "the request for a larger terminal is whole on a narrow one" {
+  player = Player(size: (30, 10))
+  expect player.screen.words().list().join(" ")
+    == "Please make the terminal at least 80 by 24, or press q to quit."
 }
