@@ -37,7 +37,10 @@ pub type Drill {
       and @scene.striped == old @scene.striped
       and @scene.closed == old @scene.closed
   }
-  claim every method { @zoo == old @zoo }
+  claim every method { @zoo == old @zoo and @level == old @level }
+  // Only gateways are ever closed, and no more of them than there are padlocks.
+  claim can_padlock(@padlocked, @zoo, @level) and can_padlock(@scene.closed, @zoo, @level)
+  claim every method except [toggle_gate] { @padlocked == old @padlocked }
   // The film has her true place in each second, and none is changed afterward.
   claim @film.size == @scene.second + 1 and @film[@film.size - 1].keeper_at == @keeper.at
   claim every method {
@@ -46,8 +49,14 @@ pub type Drill {
       and @film.size <= old @film.size + 1
   }
 
+spec fn can_padlock(gates: Layer, zoo: Zoo, level: Level) -> Bool {
+  gates.count_of(true) <= level.padlocks
+    and every cell in 0..cell_count { not gates[cell] or zoo.ground[cell] is :gateway }
+}
+
 pub fn Drill.new(level: Level, seed: Int) -> Drill {
-  claim result.outcome is none
+  claim result.outcome is none and result.level == level
+  claim not result.padlocked.has(true) and not result.scene.closed.has(true)
   claim every cell in 0..cell_count {
     result.scene.striped[cell]
       == (not result.zoo.is_wall(cell)
@@ -150,11 +159,21 @@ pub fn Drill.post_lookout(edit self, member: Size, post: Cell) {
   @scene.team[member].post(@zoo, post)
 }
 
-pub fn Drill.spare_padlocks(self) -> Int { @level.padlocks - @padlocked.count(is_used => is_used) }
+pub fn Drill.spare_padlocks(self) -> Int {
+  claim result >= 0 and result + @padlocked.count_of(true) == @level.padlocks
+
+  @level.padlocks - @padlocked.count(is_used => is_used)
+}
 
 // Padlocks a gate, or takes its padlock off. Returns false if there's none to spare.
 pub fn Drill.toggle_gate(edit self, gate: Cell) -> Bool {
   require @zoo.ground[gate] is :gateway
+
+  // A gate can always be opened, and can be closed whenever there's a padlock to spare.
+  claim result == ((old @padlocked)[gate] or (old @padlocked).count_of(true) < @level.padlocks)
+  claim every cell in 0..cell_count {
+    (@padlocked[cell] != (old @padlocked)[cell]) == (result and cell == gate)
+  }
 
   if not @padlocked[gate] and @spare_padlocks() <= 0 { return false }
   @padlocked[gate] = not @padlocked[gate]
