@@ -1,18 +1,50 @@
 // The shortest ways through a zoo.
-import ./grid { Cell, Layer, cell_count }
-import ./zoo { Zoo }
+import ./grid { Cell, Layer, cell_count, is_step }
+import ./zoo { Zoo, is_open }
 
 const all_open: Layer = [false; cell_count]
 
+// Whether somebody at `from` can be on these cells in turn, a second apart.
+pub spec fn is_walk(from: Cell, cells: [Cell]) -> Bool {
+  every i in 0..cells.size {
+    is_step(if i == 0 { from } else { cells[i - 1] }, cells[i])
+  }
+}
+
+pub spec fn end_of_walk(from: Cell, cells: [Cell]) -> Cell {
+  if cells.size == 0 { from } else { cells[cells.size - 1] }
+}
+
+pub spec fn avoids_walls(zoo: Zoo, cells: [Cell]) -> Bool {
+  every cell in cells { zoo.ground[cell] is :path | :gateway }
+}
+
+spec fn are_plausible(found: [Int?; cell_count], zoo: Zoo, origin: Cell, closed: Layer) -> Bool {
+  every cell in 0..cell_count {
+    if found[cell] is some(steps) {
+      is_open(zoo, closed, cell) and steps >= 0 and (steps > 0 or cell == origin)
+    }
+  }
+}
+
 // Returns how many steps each cell is from `origin`, or none for one that can't be reached.
 pub fn distances(zoo: Zoo, origin: Cell, closed: Layer = all_open) -> [Int?; cell_count] {
+  claim are_plausible(result, zoo, origin, closed)
+
   var found: [Int?; cell_count] = [none; cell_count]
   var frontier = Deque<(Cell, Int)>()
   frontier.push_back((origin, 0))
   while frontier.pop_front() is some((cell, distance)) {
+    invariant are_plausible(found, zoo, origin, closed)
+    invariant frontier.all(((place, steps)) => steps > 0 or (steps == 0 and place == origin))
+
     if not zoo.admits(closed, cell) or found[cell] is not none { continue }
     found[cell] = distance
-    for next in grid.steps_from(cell) { frontier.push_back((next, distance + 1)) }
+    for next in grid.steps_from(cell) {
+      invariant frontier.all(((place, steps)) => steps > 0 or (steps == 0 and place == origin))
+
+      frontier.push_back((next, distance + 1))
+    }
   }
 
   found
@@ -21,10 +53,15 @@ pub fn distances(zoo: Zoo, origin: Cell, closed: Layer = all_open) -> [Int?; cel
 // Returns the cells of a shortest walk, after `from` and up to `to`, for somebody who can open the
 // gates. There has to be a way.
 pub fn walk(zoo: Zoo, from: Cell, to: Cell) -> List<Cell> {
+  claim is_walk(from, result) and end_of_walk(from, result) == to and avoids_walls(zoo, result)
+
   remaining = distances(zoo, to)
   length = remaining[from] else panic("every path in a zoo is connected")
   var cells = List<Cell>(), at = from
   for left in reverse 0..length {
+    invariant remaining[at] == left and end_of_walk(from, cells) == at
+    invariant is_walk(from, cells) and avoids_walls(zoo, cells)
+
     at = grid.steps_from(at).first_where(next => remaining[next] == left)
       else panic("one neighbor is always a step closer")
     cells.push(at)
@@ -35,8 +72,25 @@ pub fn walk(zoo: Zoo, from: Cell, to: Cell) -> List<Cell> {
 
 // Returns one lap of a loop through these stops, which starts after the first and ends on it.
 pub fn lap(zoo: Zoo, stops: [Cell]) -> List<Cell> {
+  claim avoids_walls(zoo, result)
+  claim if stops.size > 0 {
+    is_walk(stops[0], result) and end_of_walk(stops[0], result) == stops[0]
+  }
+
+  claim every stop in stops { stop == stops[0] or result.has(stop) }
+
   var cells = List<Cell>()
   for index, stop in stops {
+    invariant avoids_walls(zoo, cells)
+    invariant if stops.size > 0 {
+      is_walk(stops[0], cells)
+        and end_of_walk(stops[0], cells) == stops[if index < stops.size { index } else { 0 }]
+    }
+
+    invariant every i in 0..stops.size {
+      if 0 < i <= index { stops[i] == stops[0] or cells.has(stops[i]) }
+    }
+
     cells.append(walk(zoo, stop, stops[(index + 1) % stops.size]))
   }
 

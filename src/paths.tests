@@ -1,4 +1,5 @@
 import ./grid { cell_at }
+import ./levels
 
 const ring = """
   @@[]  ##  ##
@@ -29,4 +30,26 @@ test "a closed gate makes the way longer" {
   var closed = all_open
   closed[1] = true
   expect distances(Zoo.new(ring), 0, closed)[2] == 6
+}
+
+// A plain model: a puddle that grows by one cell in each direction at a time.
+fn flood(zoo: Zoo, origin: Cell) -> Map<Int, Int> {
+  var reached = Map<Int, Int>(), edge: List<Int> = [origin], steps = 0
+  while not edge.is_empty() {
+    for cell in edge { reached[cell] = steps }
+    beside = Set.of(edge.flat_map(cell => [cell - 29, cell - 1, cell + 1, cell + 29]))
+    edge = beside.keys().filter(cell => not reached.has(cell) and not zoo.is_wall(cell))
+    steps += 1
+  }
+
+  reached
+}
+
+test "in each zoo, a walk is as short as it can be" (level: u8, start: u16, end: u16) {
+  zoo = Zoo.new(levels.all[level % levels.all.size].drawing)
+  open = flood(zoo, zoo.entrance).keys()
+  (from, to) = (open[start % open.size], open[end % open.size])
+  (expected, found) = (flood(zoo, from), distances(zoo, from))
+  for cell in 0..cell_count { expect found[cell] == expected.get(cell) }
+  expect walk(zoo, from, to).size == expected.get(to)
 }
