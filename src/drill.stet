@@ -41,6 +41,15 @@ pub type Drill {
   // Only gateways are ever closed, and no more of them than there are padlocks.
   claim can_padlock(@padlocked, @zoo, @level) and can_padlock(@scene.closed, @zoo, @level)
   claim every method except [toggle_gate] { @padlocked == old @padlocked }
+  // The staff are never in a wall. They move a cell at a time, and only as a second passes.
+  claim every member in @scene.team { staff.keeps_to_paths(member, @zoo) }
+  claim every method {
+    @scene.team.size == old @scene.team.size
+      and every i in 0..@scene.team.size { is_step((old @scene.team)[i].at, @scene.team[i].at) }
+  }
+  claim every method except [advance] {
+    every i in 0..@scene.team.size { @scene.team[i].at == (old @scene.team)[i].at }
+  }
   // The film has her true place in each second, and none is changed afterward.
   claim @film.size == @scene.second + 1 and @film[@film.size - 1].keeper_at == @keeper.at
   claim every method {
@@ -56,6 +65,8 @@ spec fn can_padlock(gates: Layer, zoo: Zoo, level: Level) -> Bool {
 
 pub fn Drill.new(level: Level, seed: Int) -> Drill {
   claim result.outcome is none and result.level == level
+  claim result.scene.team.size == level.patrols + level.lookouts
+  claim every member in result.scene.team { member.at == result.zoo.entrance }
   claim not result.padlocked.has(true) and not result.scene.closed.has(true)
   claim every cell in 0..cell_count {
     result.scene.striped[cell]
@@ -149,12 +160,19 @@ pub fn Drill.send_patrol(edit self, member: Size, stops: [Cell]) {
   require member < @scene.team.size and @scene.team[member].role is :patrol
   require not stops.is_empty() and stops.all(stop => not @zoo.is_wall(stop))
 
+  claim paths.end_of_walk(@scene.team[member].at, @scene.team[member].ahead) == stops[0]
+  claim every stop in stops { stop == stops[0] or @scene.team[member].lap.has(stop) }
+  claim @scene.team.without(member) == (old @scene.team).without(member)
+
   @scene.team[member].patrol(@zoo, stops)
 }
 
 pub fn Drill.post_lookout(edit self, member: Size, post: Cell) {
   require member < @scene.team.size and @scene.team[member].role is :lookout
   require not @zoo.is_wall(post)
+
+  claim paths.end_of_walk(@scene.team[member].at, @scene.team[member].ahead) == post
+  claim @scene.team.without(member) == (old @scene.team).without(member)
 
   @scene.team[member].post(@zoo, post)
 }

@@ -30,6 +30,8 @@ pub fn Scene.next(self, zoo: Zoo, closed: Layer) -> Scene {
   }
 
   claim stripes.is_spread(@striped, result.striped, zoo, closed, result.watched)
+  claim result.team.size == @team.size
+  claim every i in 0..@team.size { staff.has_advanced(@team[i], result.team[i]) }
 
   var team = copy @team
   for edit member in team { member.advance() }

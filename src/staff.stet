@@ -1,6 +1,6 @@
 // The people who search, and their orders. They carry keys, so a closed gate doesn't stop them.
-import ./grid { Cell, Layer, cell_count }
-import ./paths
+import ./grid { Cell, Layer, cell_count, is_step }
+import ./paths { avoids_walls, end_of_walk, is_walk }
 import ./sight
 import ./zoo { Zoo }
 
@@ -22,6 +22,21 @@ pub type Member {
   // The loop that they walk after that, over and over.
   pub readonly lap: List<Cell> = [],
 }
+  // Their route has no gaps, even where one lap ends and the next begins.
+  claim is_walk(@at, @ahead) and is_loop(end_of_walk(@at, @ahead), @lap)
+  claim every method { @role == old @role and is_step(old @at, @at) }
+  claim every method except [advance] { @at == old @at }
+
+spec fn is_loop(start: Cell, lap: [Cell]) -> Bool {
+  is_walk(start, lap) and end_of_walk(start, lap) == start
+}
+
+// Whether they're out of the walls, and will be for as long as they follow their orders.
+pub spec fn keeps_to_paths(member: Member, zoo: Zoo) -> Bool {
+  zoo.ground[member.at] is :path | :gateway
+    and avoids_walls(zoo, member.ahead)
+    and avoids_walls(zoo, member.lap)
+}
 
 pub fn Member.new(role: Role, at: Cell) -> Member { Member { role, at } }
 
@@ -29,19 +44,38 @@ pub fn Member.new(role: Role, at: Cell) -> Member { Member { role, at } }
 pub fn Member.patrol(edit self, zoo: Zoo, stops: [Cell]) {
   require not stops.is_empty()
 
+  claim end_of_walk(@at, @ahead) == stops[0]
+  claim every stop in stops { stop == stops[0] or @lap.has(stop) }
+  claim avoids_walls(zoo, @ahead) and avoids_walls(zoo, @lap)
+
   @ahead = paths.walk(zoo, @at, stops[0])
   @lap = paths.lap(zoo, stops)
 }
 
 // Has them walk to the post, climb their ladder and stay there.
 pub fn Member.post(edit self, zoo: Zoo, post: Cell) {
+  claim end_of_walk(@at, @ahead) == post and if old @lap.is_empty() { @lap.is_empty() }
+  claim if keeps_to_paths(old self, zoo) { keeps_to_paths(self, zoo) }
+
   if @at == post and @ahead.is_empty() { return }
   @ahead = paths.walk(zoo, @at, post) + List.filled(climb_seconds, post)
   @lap = []
 }
 
+// Whether they've moved on to the next cell of their route, or stayed put if they have none.
+pub spec fn has_advanced(before: Member, after: Member) -> Bool {
+  route = if before.ahead.size == 0 { before.lap } else { before.ahead }
+  if route.size == 0 { return after == before }
+  after.at == route[0]
+    and after.ahead == route[1..]
+    and after.lap == before.lap
+    and after.role == before.role
+}
+
 // Follows their orders for one second.
 pub fn Member.advance(edit self) {
+  claim has_advanced(old self, self)
+
   if @ahead.is_empty() { @ahead = @lap }
   if not @ahead.is_empty() { @at = @ahead.remove(0) }
 }

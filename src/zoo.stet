@@ -17,6 +17,7 @@ pub type Zoo {
   // Where the staff start.
   pub readonly entrance: Cell,
 }
+  claim @ground[@entrance] is :path
 
 table ground_for(mark: u8) -> Ground {
   ' ' or '@' => :path
@@ -33,7 +34,12 @@ pub fn Zoo.new(drawing: Str) -> Zoo {
   var ground = [Ground.hedge; cell_count], lettering = [(u8('#'), u8('#')); cell_count]
   var entrance: Cell? = none
   for row, line in drawing.lines() {
+    invariant if entrance is some(at) { ground[at] is :path and at < row * grid.columns }
+
     for column in 0..line.size / 2 {
+      invariant if entrance is some(at) { ground[at] is :path and at < row * grid.columns + column }
+      invariant column <= grid.columns
+
       cell = grid.cell_at(column, row)
       mark = line[column * 2]
       ground[cell] = ground_for(mark)
