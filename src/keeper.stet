@@ -30,22 +30,48 @@ pub type Keeper {
 }
 
 pub fn Keeper.new(at: Cell, team_size: Size, seed: Int) -> Keeper {
+  claim result.at == at and result.notes.size == team_size
+  claim every note in result.notes { note is none }
+
   Keeper { at, notes: List.filled(team_size, none), hideout: at, seed }
 }
 
+// The distances are written out as NOTES.md has them, so that a slip in a constant is noticed.
+spec fn is_spotted(zoo: Zoo, from: Cell, member: Member) -> Bool {
+  sight.is_in_view(zoo, from, member.at, 12)
+    or sight.is_in_range(from, member.at, if member.role is :patrol { 5 } else { 8 })
+}
+
 pub fn can_spot(zoo: Zoo, from: Cell, member: Member) -> Bool {
+  claim result == is_spotted(zoo, from, member)
+
   sight.is_within(from, member.at, member.role.best_sight + head_start)
     or sight.can_see(zoo, from, member.at, clear_sight)
 }
 
+spec fn spotted(zoo: Zoo, from: Cell, team: [Member]) -> [Member?] {
+  team.map(member => if is_spotted(zoo, from, member) { member } else { none })
+}
+
 // Returns the team with none in place of each person whom she can't see.
 fn sightings(zoo: Zoo, from: Cell, team: [Member]) -> List<Member?> {
+  claim never panics
+  claim identical(result, spotted(zoo, from, team))
+
   team.map(member => if can_spot(zoo, from, member) { member } else { none })
 }
 
 // Returns her a second later, when she has looked around and made her move.
 pub fn Keeper.moved(self, zoo: Zoo, closed: Layer, team: [Member], second: Int) -> Keeper {
   claim is_step(@at, result.at) and is_open(zoo, closed, result.at)
+
+  // She has notes on exactly the people whom she has ever spotted.
+  claim result.notes.size == @notes.size
+  claim if team.size == @notes.size {
+    every i in 0..team.size {
+      (result.notes[i] is not none) == (@notes[i] is not none or is_spotted(zoo, @at, team[i]))
+    }
+  }
 
   @act_on(sightings(zoo, @at, team), zoo, closed, second)
 }
@@ -62,7 +88,7 @@ pub proof fn ignores_unseen(
   require team.size == other_team.size
   require every i in 0..team.size {
     team[i] == other_team[i]
-      or not (can_spot(zoo, keeper.at, team[i]) or can_spot(zoo, keeper.at, other_team[i]))
+      or not (is_spotted(zoo, keeper.at, team[i]) or is_spotted(zoo, keeper.at, other_team[i]))
   }
 
   claim if keeper.moved(zoo, closed, team, second) returns next {
@@ -70,10 +96,12 @@ pub proof fn ignores_unseen(
   }
 
   prove identical(sightings(zoo, keeper.at, team), sightings(zoo, keeper.at, other_team))
+  prove identical(spotted(zoo, keeper.at, team), spotted(zoo, keeper.at, other_team))
 }
 
 fn Keeper.act_on(self, seen: [Member?], zoo: Zoo, closed: Layer, second: Int) -> Keeper {
   claim is_step(@at, result.at) and is_open(zoo, closed, result.at)
+  claim result.notes == notes_for_next_second(@notes, seen)
 
   notes = notes_for_next_second(@notes, seen)
   hideout = if second % seconds_per_hideout == 1 {
@@ -91,6 +119,11 @@ fn Keeper.act_on(self, seen: [Member?], zoo: Zoo, closed: Layer, second: Int) ->
 }
 
 fn notes_for_next_second(notes: [Member?], seen: [Member?]) -> List<Member?> {
+  claim result.size == notes.size
+  claim every i in 0..notes.size {
+    (result[i] is none) == (seen[i] is none and notes[i] is none)
+  }
+
   var next = List.filled_by(notes.size, i => seen[i] else notes[i])
   for edit note in next {
     if edit note is some(member) { member.advance() }

@@ -48,6 +48,16 @@ test "she spots a patrol over a hedge if it's near, and along a path if it's far
   expect can_spot(zoo, 0, Member.new(:patrol, 12)) and not can_spot(zoo, 0, Member.new(:patrol, 13))
 }
 
+test "she spots a lookout over a hedge from 8 cells, up the ladder or not, and along a path from 12" {
+  zoo = Zoo.new(block)
+  (column, row, is_seen) = each((7, 0, true), (8, 0, false), (7, 7, true), (8, 7, false))
+  var lookout = Member.new(:lookout, cell_at(column, row))
+  if each(false, true) { lookout.post(zoo, 0) }
+  expect can_spot(zoo, cell_at(0, 4), lookout) == is_seen
+  expect can_spot(zoo, 0, Member.new(:lookout, 12))
+    and not can_spot(zoo, 0, Member.new(:lookout, 13))
+}
+
 test "she only takes notes on people whom she has seen" {
   zoo = Zoo.new(block)
   team = [patrolling(zoo, [4, 9]), patrolling(zoo, [cell_at(9, 7), cell_at(14, 7)])]

@@ -84,7 +84,17 @@ pub fn Member.sight(self) -> Int {
   if @role is :lookout and not @ahead.is_empty() { sight_carrying_ladder } else { @role.best_sight }
 }
 
-pub fn Member.sees(self, zoo: Zoo, cell: Cell) -> Bool { sight.can_see(zoo, @at, cell, @sight()) }
+pub fn Member.sees(self, zoo: Zoo, cell: Cell) -> Bool {
+  // The distances are written out as README.md has them, so that a slip in a constant is noticed.
+  claim result == sight.is_in_view(
+    zoo,
+    @at,
+    cell,
+    if @role is :patrol { 3 } else if @ahead.size > 0 { 1 } else { 6 },
+  )
+
+  sight.can_see(zoo, @at, cell, @sight())
+}
 
 // Returns all that at least one of these people can see.
 pub fn watched_by(team: [Member], zoo: Zoo) -> Layer {
