@@ -21,6 +21,14 @@ pub fn App.start_drill(edit self) {
 }
 
 pub fn App.replay_if_over(edit self) {
+  claim if old @screen is :searching(current) {
+    if Replay.of(current.drill) is some(ready) {
+      @screen == :replaying(ready)
+    } else {
+      @screen == old @screen
+    }
+  }
+
   if @screen is :searching(current) and Replay.of(current.drill) is some(ready) {
     @screen = :replaying(ready)
   }

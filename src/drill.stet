@@ -52,6 +52,7 @@ pub type Drill {
   }
   // The film has her true place in each second, and none is changed afterward.
   claim @film.size == @scene.second + 1 and @film[@film.size - 1].keeper_at == @keeper.at
+  claim film.is_lawful(@film, @zoo)
   claim every method {
     @film.size >= old @film.size
       and every second in 0..old @film.size { @film[second] == (old @film)[second] }
@@ -65,6 +66,7 @@ spec fn can_padlock(gates: Layer, zoo: Zoo, level: Level) -> Bool {
 
 pub fn Drill.new(level: Level, seed: Int) -> Drill {
   claim result.outcome is none and result.level == level
+  claim result.film.size == 1 and is_shot_of(result.film[0], result.scene, result.keeper)
   claim result.scene.team.size == level.patrols + level.lookouts
   claim every member in result.scene.team { member.at == result.zoo.entrance }
   claim not result.padlocked.has(true) and not result.scene.closed.has(true)
@@ -80,6 +82,12 @@ pub fn Drill.new(level: Level, seed: Int) -> Drill {
   scene = Scene.new(zoo, team)
   keeper = Keeper.new(hiding_place(zoo, scene, seed), team.size, seed)
   Drill { level, zoo, scene, padlocked: scene.closed, keeper, film: [shot(scene, keeper)] }
+}
+
+spec fn is_shot_of(taken: Shot, scene: Scene, keeper: Keeper) -> Bool {
+  taken.scene == scene
+    and taken.keeper_at == keeper.at
+    and taken.has_seen == keeper.notes.map(note => note is not none)
 }
 
 fn shot(scene: Scene, keeper: Keeper) -> Frozen<Shot> {
@@ -125,6 +133,15 @@ pub fn Drill.advance(edit self) {
     @keeper == (old @keeper).moved(@zoo, @scene.closed, old @scene.team, @scene.second)
   }
 
+  // The film gains a shot of this very second.
+  claim if old @outcome is none {
+    @film.size == old @film.size + 1 and is_shot_of(@film[@film.size - 1], @scene, @keeper)
+  }
+
+  claim if old @outcome is none and @outcome != :found {
+    if @scene.second < @level.seconds { @outcome is none } else { @outcome == :out_of_time }
+  }
+
   if @outcome is not none { return }
 
   scene = @scene.next(@zoo, @padlocked)
@@ -145,7 +162,7 @@ pub fn Drill.call_off(edit self) {
 // This is the only way for other modules to learn where she has been.
 pub fn Drill.released_film(self) -> Film? {
   claim (result is none) == (@outcome is none)
-  claim if result is some(shots) { shots == @film }
+  claim if result is some(shots) { shots == @film and film.is_lawful(shots, @zoo) }
 
   if @outcome is none { none } else { @film }
 }

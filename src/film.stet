@@ -1,7 +1,7 @@
 // The record of a drill, and the moments in it at which the sweep let her through.
-import ./grid { Cell }
+import ./grid { Cell, is_step }
 import ./scene { Scene }
-import ./zoo { Zoo }
+import ./zoo { Zoo, is_open }
 
 pub data Shot {
   scene: Scene,
@@ -12,6 +12,18 @@ pub data Shot {
 
 // A shot for each second from 0. They're frozen because the program's state is copied at each key.
 pub type Film = List<Frozen<Shot>>
+
+// Whether each second has its shot, in which she has moved at most a cell, is on open ground, and
+// is in the stripes unless she's seen.
+pub spec fn is_lawful(film: Film, zoo: Zoo) -> Bool {
+  every second in 0..film.size {
+    (scene, cell) = (film[second].scene, film[second].keeper_at)
+    scene.second == second
+      and (second == 0 or is_step(film[second - 1].keeper_at, cell))
+      and is_open(zoo, scene.closed, cell)
+      and scene.striped[cell] != scene.watched[cell]
+  }
+}
 
 // At `second`, she stepped unseen onto ground that the player had last held at `held_at`, by
 // watching it or by closing its gate. There's no other way to clear ground.

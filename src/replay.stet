@@ -13,10 +13,26 @@ pub type Replay {
   pub readonly second: Size,
   pub readonly is_playing: Bool = false,
 }
+  claim @second < @film.size and not (@is_playing and @second == @film.size - 1)
+  claim film.is_lawful(@film, @zoo)
+  // It has a moment to show exactly when she got through, and that's the worst of her real slips.
+  claim (@worst_slip is not none) == film.got_through(@film)
+  claim if @worst_slip is some(worst) { film.is_worst(worst, @slips, @film) }
+  claim every slip in @slips { film.is_real(slip, @film) }
+  // Watching it changes only the second that's showing, and whether it's playing.
+  claim every method {
+    self == Replay { ..old self, second: @second, is_playing: @is_playing }
+  }
 
 // Returns none until the drill is over. The replay opens at the end, with her whole path showing.
 pub fn Replay.of(drill: Drill) -> Replay? {
   claim (result is none) == (drill.outcome is none)
+  claim if result is some(replay) {
+    replay.film == drill.released_film()
+      and replay.slips == film.slips(replay.film)
+      and replay.zoo == drill.zoo
+      and replay.outcome == drill.outcome
+  }
 
   outcome = try drill.outcome
   shots = try drill.released_film()
@@ -50,11 +66,17 @@ pub fn Replay.toggle_play(edit self) {
 pub fn Replay.advance(edit self) {
   require @second < @last_second()
 
-  @second += 1
-  if @second == @last_second() or @second == @worst_slip?.second { @is_playing = false }
+  claim @second == old @second + 1
+  claim if @worst_slip is some(worst) and @second == worst.second { not @is_playing }
+
+  next = @second + 1
+  if next == @last_second() or next == @worst_slip?.second { @is_playing = false }
+  @second = next
 }
 
 pub fn Replay.seek_worst_slip(edit self) {
+  claim if @worst_slip is some(worst) { @second == worst.second }
+
   if @worst_slip is some(slip) { @seek(slip.second) }
 }
 

@@ -121,11 +121,13 @@ fn verdict(replay: Replay) -> Text {
   }
 }
 
-fn commentary(replay: Replay) -> Text {
-  if replay.current_slip() is some(slip) { return describe(slip, replay) }
-  worst = replay.worst_slip
-    else return "She never got through your sweep: she kept to ground that you hadn't searched."
+const no_slips = "She never got through your sweep: she kept to ground that you hadn't searched."
 
+fn commentary(replay: Replay) -> Text {
+  claim (result == no_slips) == not film.got_through(replay.film)
+
+  if replay.current_slip() is some(slip) { return describe(slip, replay) }
+  worst = replay.worst_slip else return no_slips
   "Your sweep let her through at {page.clock(worst.second)}. Press m to see that moment."
 }
 
