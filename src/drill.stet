@@ -221,3 +221,30 @@ pub proof fn clean_sweep_finds_her(drill: Drill) {
 
   claim drill.outcome == :found
 }
+
+// Whether two drills have gone the same way so far, apart from where she is and what she knows.
+pub spec fn look_alike(a: Drill, b: Drill) -> Bool {
+  a.level == b.level
+    and a.zoo == b.zoo
+    and a.scene == b.scene
+    and a.padlocked == b.padlocked
+    and a.outcome == b.outcome
+    and a.film.size == b.film.size
+    and every second in 0..a.film.size { a.film[second].scene == b.film[second].scene }
+}
+
+pub proof fn start_hides_her(level: Level, seed: Int, other_seed: Int) {
+  claim if Drill.new(level, seed) returns a and Drill.new(level, other_seed) returns b {
+    look_alike(a, b)
+  }
+}
+
+// Nothing calls this. It's here for its claim: only finding her can make two such drills differ.
+pub fn second_hides_her(edit a: Drill, edit b: Drill) -> ProofOnly<Bool> {
+  proved require look_alike(a, b)
+  claim result
+
+  a.advance()
+  b.advance()
+  proof_only(a.outcome == :found or b.outcome == :found or look_alike(a, b))
+}

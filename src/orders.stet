@@ -1,5 +1,5 @@
 // Giving orders: the cursor, who is selected, and the loop that's being drawn.
-import ./drill { Drill }
+import ./drill { Drill, look_alike }
 import ./grid { Cell, cell_count }
 import ./paths
 import ./staff { Role }
@@ -106,4 +106,26 @@ fn nearest_gate(drill: Drill, from: Cell) -> Cell? {
   }
 
   gates.min_by(gate => grid.distance_squared(from, gate))
+}
+
+// Nothing calls these two. They're here for their claims: an order has the same effect, and the
+// same refusal, wherever she is.
+pub fn confirm_hides_her(orders: Orders, edit a: Drill, edit b: Drill) -> ProofOnly<Bool> {
+  proved require look_alike(a, b)
+  claim result
+
+  var for_a = copy orders, for_b = copy orders
+  for_a.confirm(edit a)
+  for_b.confirm(edit b)
+  proof_only(for_a == for_b and look_alike(a, b))
+}
+
+pub fn gate_hides_her(orders: Orders, edit a: Drill, edit b: Drill) -> ProofOnly<Bool> {
+  proved require look_alike(a, b)
+  claim result
+
+  var for_a = copy orders, for_b = copy orders
+  for_a.use_gate(edit a)
+  for_b.use_gate(edit b)
+  proof_only(for_a == for_b and look_alike(a, b))
 }
