@@ -170,6 +170,8 @@ pub fn Drill.released_film(self) -> Film? {
 pub fn Drill.striped_count_at(self, second: Size) -> Size {
   require second <= @scene.second
 
+  claim result == @film[second].scene.striped.count_of(true)
+
   @film[second].scene.striped_count()
 }
 

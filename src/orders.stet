@@ -2,6 +2,7 @@
 import ./drill { Drill, look_alike }
 import ./grid { Cell, cell_count }
 import ./paths
+import ./scene { Scene }
 import ./staff { Role }
 import ./zoo { Zoo }
 
@@ -21,7 +22,7 @@ pub type Orders {
 
 pub fn Orders.new(drill: Drill) -> Orders { Orders { cursor: drill.zoo.entrance } }
 
-pub fn Orders.selected_role(self, drill: Drill) -> Role { drill.scene.team[@selected].role }
+pub fn Orders.selected_role(self, scene: Scene) -> Role { scene.team[@selected].role }
 
 pub fn Orders.move_cursor(edit self, across: Int, down: Int) {
   @refusal = none
@@ -72,7 +73,7 @@ pub fn Orders.confirm(edit self, edit drill: Drill) {
   @refusal = none
   if drill.zoo.is_wall(@cursor) {
     @refusal = :not_a_path
-  } else if @selected_role(drill) is :lookout {
+  } else if @selected_role(drill.scene) is :lookout {
     drill.post_lookout(@selected, @cursor)
   } else if @stops.has(@cursor) {
     // allow(slow-guard): it checks a few stops, once for each order
@@ -83,10 +84,10 @@ pub fn Orders.confirm(edit self, edit drill: Drill) {
 }
 
 // Returns the loop that's being drawn, as it would be with a stop at the cursor.
-pub fn Orders.draft_lap(self, drill: Drill) -> List<Cell> {
+pub fn Orders.draft_lap(self, zoo: Zoo) -> List<Cell> {
   var stops = copy @stops
-  if not stops.is_empty() and not drill.zoo.is_wall(@cursor) { stops.push_unique(@cursor) }
-  paths.lap(drill.zoo, stops)
+  if not stops.is_empty() and not zoo.is_wall(@cursor) { stops.push_unique(@cursor) }
+  paths.lap(zoo, stops)
 }
 
 // Closes or opens the gate at the cursor. If there's none, the cursor jumps to the nearest.

@@ -71,7 +71,8 @@ fn draw(edit frame: Frame, replay: Replay) {
 
 fn draw_timeline(edit frame: Frame, replay: Replay) {
   length = replay.last_second()
-  timeline.draw(edit frame, length, length, second => replay.film[second].scene.striped_count())
+  seconds = timeline.seconds(length, length)
+  timeline.draw(edit frame, seconds.map(second => replay.film[second].scene.striped_count()))
   for slip in replay.slips {
     timeline.point_at(edit frame, length, slip.second, "!", page.dim)
   }

@@ -6,9 +6,11 @@ import ./drill { Drill }
 import ./grid { Cell }
 import ./orders { Orders }
 import ./page { panel_left, plain }
+import ./scene { Scene }
 import ./search { Search }
 import ./staff { Member }
 import ./timeline
+import ./zoo { Zoo }
 
 table Direction | arrow: Key | letter: Char | capital: Char | columns: Int | rows: Int {
   left          | :left      | 'h'          | 'H'           | -1           | 0
@@ -59,28 +61,26 @@ fn handle_order_keys(edit orders: Orders, edit drill: Drill) {
   if ui.is_pressed(:char('g')) { orders.use_gate(edit drill) }
 }
 
+// Its helpers are handed parts of the drill, and never the whole, which has the keeper in it.
 fn draw(edit frame: Frame, search: Search) {
   drill = search.drill
   pace = if search.is_paused { "PAUSED" } else if search.is_fast { "FAST" } else { "" }
   clock = "{page.clock(drill.scene.second)} of {page.clock(drill.level.seconds)} {pace}"
   page.draw_title(edit frame, drill.level.name, clock)
 
-  tiles = board.tiles(drill.zoo, drill.scene, drill.padlocked, order_marks(search.orders, drill))
+  marks = order_marks(search.orders, drill.zoo, drill.scene)
+  tiles = board.tiles(drill.zoo, drill.scene, drill.padlocked, marks)
   board.draw(edit frame, page.board_top, tiles, search.orders.cursor)
   page.draw_count(edit frame, drill.scene)
-  draw_team(edit frame, search.orders, drill)
+  draw_team(edit frame, search.orders, drill.scene, drill.spare_padlocks())
   page.draw_legend(edit frame, legend)
-  timeline.draw(
-    edit frame,
-    drill.level.seconds,
-    drill.scene.second,
-    second => drill.striped_count_at(second),
-  )
+  seconds = timeline.seconds(drill.level.seconds, drill.scene.second)
+  timeline.draw(edit frame, seconds.map(second => drill.striped_count_at(second)))
 
   if search.orders.refusal is some(refusal) {
     page.draw_message(edit frame, [refusal.message], Style { color: :red, bold: true })
   } else {
-    page.draw_message(edit frame, hint(search.orders, drill))
+    page.draw_message(edit frame, hint(search.orders, drill.scene))
   }
 
   page.draw_keys(edit frame, 0, [
@@ -99,16 +99,16 @@ fn draw(edit frame: Frame, search: Search) {
 }
 
 // Later marks cover earlier ones, so whoever is selected is drawn last.
-fn order_marks(orders: Orders, drill: Drill) -> Map<Cell, Mark> {
+fn order_marks(orders: Orders, zoo: Zoo, scene: Scene) -> Map<Cell, Mark> {
   var marks = Map<Cell, Mark>()
-  chosen = drill.scene.team[orders.selected]
+  chosen = scene.team[orders.selected]
   color = board.role_color(chosen.role)
-  route = if orders.stops.is_empty() { chosen.ahead + chosen.lap } else { orders.draft_lap(drill) }
+  route = if orders.stops.is_empty() { chosen.ahead + chosen.lap } else { orders.draft_lap(zoo) }
   for cell in route {
-    if drill.zoo.ground[cell] is :path { marks[cell] = Mark { glyph: '•', color } }
+    if zoo.ground[cell] is :path { marks[cell] = Mark { glyph: '•', color } }
   }
 
-  board.mark_team(edit marks, drill.scene)
+  board.mark_team(edit marks, scene)
   marks[chosen.at] = board.member_mark(orders.selected, chosen.role)
   for stop in orders.stops {
     marks[stop] = Mark { glyph: '+', color: :black, background: color }
@@ -126,20 +126,20 @@ fn activity(member: Member) -> Str {
   }
 }
 
-fn draw_team(edit frame: Frame, orders: Orders, drill: Drill) {
-  for index, member in drill.scene.team {
+fn draw_team(edit frame: Frame, orders: Orders, scene: Scene, spare_padlocks: Int) {
+  for index, member in scene.team {
     is_selected = index == orders.selected
     page.draw_member(edit frame, index, member.role, activity(member), Style { bold: is_selected })
     if is_selected { frame.append(" <", page.bold) }
   }
 
-  row = page.team_top + drill.scene.team.size + 1
-  frame.put(panel_left, row, "Spare padlocks: {drill.spare_padlocks()}", plain)
+  row = page.team_top + scene.team.size + 1
+  frame.put(panel_left, row, "Spare padlocks: {spare_padlocks}", plain)
 }
 
-fn hint(orders: Orders, drill: Drill) -> List<Text> {
+fn hint(orders: Orders, scene: Scene) -> List<Text> {
   number = orders.selected + 1
-  if orders.selected_role(drill) is :lookout {
+  if orders.selected_role(scene) is :lookout {
     ["Lookout {number}: move to a spot with a long view, and press Enter."]
   } else if orders.stops.is_empty() {
     ["Patrol {number}: move to the first stop of a new loop, and press Enter."]
@@ -149,4 +149,17 @@ fn hint(orders: Orders, drill: Drill) -> List<Text> {
       "Backspace takes back a stop, and Esc drops the loop.",
     ]
   }
+}
+
+// Nothing calls this. It's here for its claim: every character and color of the page is the same
+// wherever she is.
+pub fn page_hides_her(blank: Frame, a: Search, b: Search) -> ProofOnly<Bool> {
+  proved require drill.look_alike(a.drill, b.drill)
+  proved require a.orders == b.orders and a.is_paused == b.is_paused and a.is_fast == b.is_fast
+  claim result
+
+  var page_a = copy blank, page_b = copy blank
+  draw(edit page_a, a)
+  draw(edit page_b, b)
+  proof_only(identical(page_a, page_b))
 }

@@ -8,17 +8,22 @@ const top = page.board_top + grid.rows
 const last_column = board.width - 1
 const bars = ["_", "▁", "▂", "▃", "▄", "▅", "▆", "▇"]
 
-// Returns the chart for a drill of `length` seconds, as far as `now`. Only a count of 0 has no bar.
-fn chart(length: Size, now: Size, count_at: fn(Size) -> Size) -> Text {
-  seconds = List.filled_by(board.width, column => column * length / last_column)
-  counts = seconds.filter(second => second <= now).map(second => count_at(second))
+// Returns the second that each bar stands for, in a drill of `length` seconds, as far as `now`.
+pub fn seconds(length: Size, now: Size) -> List<Size> {
+  all = List.filled_by(board.width, column => Size(column * length / last_column))
+  all.filter(second => second <= now)
+}
+
+// Only a count of 0 has no bar.
+fn chart(counts: [Size]) -> Text {
   highest = max(counts.max() else 0, 1)
   counts.map(count => bars[(count * (bars.size - 1)).ceil_div(highest)]).join("")
 }
 
-pub fn draw(edit frame: Frame, length: Size, now: Size, count_at: fn(Size) -> Size) {
+// Takes the count at each of `seconds`.
+pub fn draw(edit frame: Frame, counts: [Size]) {
   frame.put(0, top, "·".repeat(board.width), page.dim)
-  frame.put(0, top, chart(length, now, count_at), Style { color: :numbered(245) })
+  frame.put(0, top, chart(counts), Style { color: :numbered(245) })
   frame.put(page.panel_left, top, "stripes over time", page.dim)
 }
 
@@ -29,6 +34,6 @@ pub fn point_at(edit frame: Frame, length: Size, second: Size, mark: Str, style:
 }
 
 test "the chart goes as far as the drill has, and is scaled to its highest count" {
-  expect chart(last_column, 3, second => [80, 40, 1, 0][second]) == "▇▄▁_"
-  expect chart(0, 0, _ => 5) == "▇".repeat(board.width)
+  expect chart(seconds(last_column, 3).map(second => [80, 40, 1, 0][second])) == "▇▄▁_"
+  expect chart(seconds(0, 0).map(_ => 5)) == "▇".repeat(board.width)
 }

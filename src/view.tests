@@ -1,11 +1,12 @@
 // A Session runs the view with no terminal.
+import extra/tui
 import ./board
 import ./grid { cell_at }
 import ./levels
 import ./replay { Replay }
 import ./search { Search }
 
-type Player { app: App, session: ui.Session, screen: Text = "" }
+type Player { app: App, session: ui.Session, screen: Text = "", runs: List<List<tui.Run>> = [] }
 
 fn Player.at_menu(seed: Int = 0, size: (Int, Int) = (80, 24)) -> Player {
   var player = Player { app: App.new(seed), session: ui.Session.new(size) }
@@ -24,6 +25,7 @@ fn Player.look(edit self) {
   edit app = @app
   frame = @session.render((edit provider) => with ui.View = edit provider { show(edit app) })
   @screen = frame.text()
+  @runs = frame.runs()
 }
 
 fn Player.press(edit self, keys: Str) {
@@ -162,6 +164,11 @@ test "g jumps to the nearest gate, and then closes it while there are padlocks" 
   expect player.sees("Spare padlocks: 0") and player.sees("Every padlock is in use")
 }
 
+// These give orders and run the clock, and don't call the drill off.
+const drill_keys = [
+  "h", "j", "k", "l", "K", "H", "L", "J", "\r", "\r\r", "\t", "g", "gg", "\x7f", ".", ".....",
+]
+
 test "whatever is pressed, the count is the number of striped cells on the screen" (
   seed: Int,
   choices: [u8; 20],
@@ -201,8 +208,43 @@ test "until the drill is over, the screen is the same wherever she hides" {
   for keys in ["", "k\rK\r\r", "hgg", "3kkk\r", ".....", "....."] {
     first.press(keys)
     second.press(keys)
-    expect first.screen == second.screen and first.zebra_cell() is none
+    expect first.runs == second.runs and first.zebra_cell() is none
   }
+}
+
+fn Player.is_searching(self) -> Bool { @app.screen is :searching(_) }
+
+test "whatever is pressed in any zoo, the text and the colors are the same wherever she hides" (
+  seeds: (Int, Int),
+  level: u8,
+  choices: [u8; 20],
+) {
+  set_time_limit(120s)
+  var first = Player(seeds.0, level % levels.all.size)
+  var second = Player(seeds.1, level % levels.all.size)
+  expect first.runs == second.runs
+  for choice in choices {
+    first.press(drill_keys[choice % drill_keys.size])
+    second.press(drill_keys[choice % drill_keys.size])
+    if not first.is_searching() or not second.is_searching() { return }
+    expect first.runs == second.runs
+  }
+}
+
+test "to the last second of each zoo, the screen is the same for keepers who go different ways" {
+  set_time_limit(120s)
+  level = each(0..levels.all.size)
+  var first = Player(0, level), second = Player(1, level)
+  for keys in ["k\rK\r\rgg"] + List.filled(levels.all[level].seconds - 1, "."[..]) {
+    first.press(keys)
+    second.press(keys)
+    expect first.is_searching() and first.runs == second.runs
+  }
+
+  first.press(".")
+  second.press(".")
+  expect first.replay().film.map(shot => shot.keeper_at)
+    != second.replay().film.map(shot => shot.keeper_at)
 }
 
 test "calling it off reveals her, and r starts another drill" {
