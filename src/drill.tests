@@ -103,3 +103,48 @@ test "under any orders, the stripes are where a crowd of keepers could be" (
     }
   }
 }
+
+// This goes by the stripes, where the replay goes by what was watched or gated.
+test "under any orders, her first slip is her first unseen step onto ground that has been clear" (
+  seed: Int,
+  level: u8,
+  orders: [Order; 3],
+) {
+  set_time_limit(120s)
+  var drill = Drill.new(levels.all[level % levels.all.size], seed)
+  var cleared = Set<Cell>(), first_slip: Int? = none
+  for order in orders {
+    drill.give(order)
+    for _ in 0..15 {
+      for cell in 0..cell_count {
+        if not drill.scene.striped[cell] { cleared.add(cell) }
+      }
+
+      drill.advance()
+      if first_slip is none and drill.outcome is none and cleared.has(drill.keeper.at) {
+        first_slip = drill.scene.second
+      }
+    }
+  }
+
+  expect film.slips(drill.film).first()?.second == first_slip
+}
+
+test "until she spots anybody, her route is the same whatever the staff are told" (
+  seed: Int,
+  level: u8,
+  orders: [Order; 3],
+) {
+  set_time_limit(120s)
+  var quiet = Drill.new(levels.all[level % levels.all.size], seed)
+  var busy = copy quiet
+  for order in orders {
+    if order is not :toggle(_) { busy.give(order) }  // She hears the gates.
+    for _ in 0..6 {
+      quiet.advance()
+      busy.advance()
+      if (quiet.keeper.notes + busy.keeper.notes).any(note => note is not none) { return }
+      expect busy.keeper.at == quiet.keeper.at
+    }
+  }
+}

@@ -1,9 +1,10 @@
 // A Session runs the view with no terminal.
 import extra/tui
 import ./board
-import ./grid { cell_at }
+import ./grid { Cell, cell_at }
 import ./levels
 import ./replay { Replay }
+import ./scene { Scene }
 import ./search { Search }
 
 type Player { app: App, session: ui.Session, screen: Text = "", runs: List<List<tui.Run>> = [] }
@@ -62,6 +63,30 @@ fn Player.count_matches_stripes(self) -> Bool {
   }
 
   @screen.lines().any(line => line.trim_end().ends_with("Striped cells: {stripes}"))
+}
+
+// Returns the cells of the map that have one of these characters in their left half (0) or right
+// (1).
+fn Player.cells_with(self, half: Int, chars: [Char]) -> List<Cell> {
+  var cells = List<Cell>()
+  for row, line in @screen.lines()[1..=grid.rows] {
+    for column, char in line.char_list().first_items(board.width) {
+      if column % 2 == half and chars.has(char) { cells.push(cell_at(column / 2, row)) }
+    }
+  }
+
+  cells
+}
+
+// Whether the stripes are drawn in just the cells that are striped in the second that's showing.
+fn Player.stripes_are_in_place(self) -> Bool {
+  scene: Scene = match @app.screen {
+    :searching(search) => search.drill.scene
+    :replaying(replay) => replay.film[replay.second].scene
+    :choosing_zoo => panic("there's no map")
+  }
+
+  @cells_with(1, [board.stripe]) == scene.striped_cells()
 }
 
 test "a drill starts paused, with the zoo striped" {
@@ -171,6 +196,7 @@ const drill_keys = [
 
 test "whatever is pressed, the count is the number of striped cells on the screen" (
   seed: Int,
+  level: u8,
   choices: [u8; 20],
 ) {
   set_time_limit(120s)
@@ -178,10 +204,10 @@ test "whatever is pressed, the count is the number of striped cells on the scree
     "h", "j", "k", "l", "K", "H", "L", "\r", "\r\r", "\t", "g", "gg", "\x7f", ".", ".....", "X",
     "m",
   ]
-  var player = Player(seed)
+  var player = Player(seed, level % levels.all.size)
   for choice in choices {
     player.press(keys[choice % keys.size])
-    expect player.count_matches_stripes()
+    expect player.count_matches_stripes() and player.stripes_are_in_place()
   }
 }
 
@@ -264,6 +290,29 @@ test "the replay shows her and the count in each second" {
     expect player.zebra_cell() == shot.keeper_at and player.count_matches_stripes()
     expect player.sees("Replay {page.clock(shot.scene.second)} of")
     player.press("l")
+  }
+}
+
+test "the replay's trail is where she has been, and each ! is where she has got through" {
+  set_time_limit(120s)
+  var player = after_leaky_sweep()
+  replay = player.replay()
+  player.press("\x1b[H")
+  for now in 0..replay.film.size by 10 {
+    shot = replay.film[now]
+    people = Set.of(shot.scene.team.map(member => member.at) + [shot.keeper_at])
+    slipped = Set.of(
+      replay.slips.filter(slip => slip.second < now).map(slip => replay.film[slip.second].keeper_at)
+    )
+    trodden = Set.of(
+      replay.film[..now]
+        .map(past => past.keeper_at)
+        .filter(cell => replay.zoo.ground[cell] is :path)
+    )
+    expect player.cells_with(0, ['Z']) == [shot.keeper_at] and player.stripes_are_in_place()
+    expect Set.of(player.cells_with(0, ['!'])) == slipped.difference(people)
+    expect Set.of(player.cells_with(0, ['•', '●'])) == trodden.difference(slipped.union(people))
+    player.press("L")
   }
 }
 
