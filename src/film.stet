@@ -129,6 +129,11 @@ pub type Cause = gate_opened | looked_away(Size)
 
 // Returns what had last kept her off the ground that she slipped onto.
 pub fn cause(slip: Slip, film: Film, zoo: Zoo) -> Cause {
+  spec ground = film[slip.second].keeper_at
+  spec then = film[slip.held_at].scene
+  claim (result is :gate_opened) == then.closed[ground]
+  claim if result is :looked_away(member) { then.team[member].sees(zoo, ground) }
+
   cell = film[slip.second].keeper_at
   scene = film[slip.held_at].scene
   if scene.closed[cell] { return :gate_opened }

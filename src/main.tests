@@ -36,3 +36,23 @@ test "it says so if there's no terminal" {
   Terminal.attached = false
   expect main() == 1 and Log.lines.any(line => line.contains("can't use the terminal"))
 }
+
+// Starts a drill and calls it off, which shows where she hid, and returns all that was drawn.
+fn drawn_with_seed(seed: Str) -> List<u8> {
+  Env.arguments = ["--seed", seed]
+  start = Stdout.out.size
+  Stdin.after(1s, "\r")
+  Stdin.after(2s, "X")
+  Stdin.after(3s, "q")
+  expect main() == 0
+  copy Stdout.out[start..]
+}
+
+test "--seed chooses where she hides, and has to be a number" {
+  run_as_written()
+  first = drawn_with_seed("7")
+  expect drawn_with_seed("7") == first and drawn_with_seed("8") != first
+
+  Env.arguments = ["--seed", "zebra"]
+  expect main() == 2
+}

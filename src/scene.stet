@@ -56,6 +56,9 @@ pub fn Scene.striped_count(self) -> Size { @striped.count(is_striped => is_strip
 
 pub fn Scene.striped_cells(self) -> List<Cell> {
   claim every cell in result { @striped[cell] }
+  claim every cell in 0..cell_count {
+    if @striped[cell] { result.has(cell) }
+  }
 
   var cells = List<Cell>()
   for cell in 0..cell_count {

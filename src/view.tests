@@ -316,6 +316,13 @@ test "the replay's trail is where she has been, and each ! is where she has got 
   }
 }
 
+test "the replay says whom she had spotted by the second that's showing" {
+  var player = after_leaky_sweep()
+  expect player.sees("P1 spotted by her")
+  player.press("\x1b[H")
+  expect player.sees("P1 not spotted yet") and not player.sees("spotted by her")
+}
+
 test "playing stops at the moment that she got through, and m goes back to it" {
   var player = after_leaky_sweep()
   worst = player.replay().worst_slip else panic("she didn't slip")

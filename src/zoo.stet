@@ -51,7 +51,11 @@ pub fn Zoo.new(drawing: Str) -> Zoo {
   Zoo { ground, lettering, entrance: entrance else panic("a zoo needs an entrance") }
 }
 
-pub fn Zoo.is_wall(self, cell: Cell) -> Bool { @ground[cell].is_wall }
+pub fn Zoo.is_wall(self, cell: Cell) -> Bool {
+  claim result == (@ground[cell] is :hedge | :pen | :pond)
+
+  @ground[cell].is_wall
+}
 
 // Whether somebody who has no keys can stand on this cell, when the gates in `closed` are closed.
 pub spec fn is_open(zoo: Zoo, closed: Layer, cell: Cell) -> Bool {

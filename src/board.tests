@@ -1,0 +1,17 @@
+import ./staff { Member }
+
+test "stripes that flow back are red for four seconds, and ones that were never cleared aren't" {
+  zoo = Zoo.new("@@" + "  ".repeat(19))
+  var member = Member.new(:patrol, 5)
+  member.patrol(zoo, [19])
+
+  var scene = Scene.new(zoo, [member]), styles = List<Style>()
+  for _ in 0..=5 {
+    drawn = tiles(zoo, scene, scene.closed, Map())
+    expect drawn[0].style == striped_style
+    styles.push(drawn[2].style)
+    scene = scene.next(zoo, scene.closed)
+  }
+
+  expect styles == [watched_style, leak_style, leak_style, leak_style, leak_style, striped_style]
+}
