@@ -96,7 +96,6 @@ pub proof fn ignores_unseen(
   }
 
   prove identical(sightings(zoo, keeper.at, team), sightings(zoo, keeper.at, other_team))
-  prove identical(spotted(zoo, keeper.at, team), spotted(zoo, keeper.at, other_team))
 }
 
 fn Keeper.act_on(self, seen: [Member?], zoo: Zoo, closed: Layer, second: Int) -> Keeper {

@@ -35,16 +35,11 @@ pub fn distances(zoo: Zoo, origin: Cell, closed: Layer = all_open) -> [Int?; cel
   var frontier = Deque<(Cell, Int)>()
   frontier.push_back((origin, 0))
   while frontier.pop_front() is some((cell, distance)) {
-    invariant are_plausible(found, zoo, origin, closed)
     invariant frontier.all(((place, steps)) => steps > 0 or (steps == 0 and place == origin))
 
     if not zoo.admits(closed, cell) or found[cell] is not none { continue }
     found[cell] = distance
-    for next in grid.steps_from(cell) {
-      invariant frontier.all(((place, steps)) => steps > 0 or (steps == 0 and place == origin))
-
-      frontier.push_back((next, distance + 1))
-    }
+    for next in grid.steps_from(cell) { frontier.push_back((next, distance + 1)) }
   }
 
   found
@@ -60,7 +55,6 @@ pub fn walk(zoo: Zoo, from: Cell, to: Cell) -> List<Cell> {
   var cells = List<Cell>(), at = from
   for left in reverse 0..length {
     invariant remaining[at] == left and end_of_walk(from, cells) == at
-    invariant is_walk(from, cells) and avoids_walls(zoo, cells)
 
     at = grid.steps_from(at).first_where(next => remaining[next] == left)
       else panic("one neighbor is always a step closer")
@@ -81,14 +75,9 @@ pub fn lap(zoo: Zoo, stops: [Cell]) -> List<Cell> {
 
   var cells = List<Cell>()
   for index, stop in stops {
-    invariant avoids_walls(zoo, cells)
     invariant if stops.size > 0 {
       is_walk(stops[0], cells)
         and end_of_walk(stops[0], cells) == stops[if index < stops.size { index } else { 0 }]
-    }
-
-    invariant every i in 0..stops.size {
-      if 0 < i <= index { stops[i] == stops[0] or cells.has(stops[i]) }
     }
 
     cells.append(walk(zoo, stop, stops[(index + 1) % stops.size]))

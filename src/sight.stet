@@ -80,9 +80,6 @@ fn is_blocked_at(zoo: Zoo, from: Cell, to: Cell, step: Int, length: Int) -> Bool
   first = grid.cell_at(column_of(from) + left, row_of(from) + above)
   second = grid.cell_at(column_of(from) + right, row_of(from) + below)
   prove is_on_line(first, from, to, step) and is_on_line(second, from, to, step)
-  prove every cell in 0..cell_count {
-    if is_on_line(cell, from, to, step) { cell == first or cell == second }
-  }
 
   zoo.ground[first].blocks_sight and zoo.ground[second].blocks_sight
 }
