@@ -39,21 +39,41 @@ not. You win when any of your staff sees her.
   out of her sight can catch her out.
 
 ## What's proved
-- Until she's found, she's on a striped cell. She's found exactly when her cell is watched, so
-  clearing every stripe always finds her.
-- At first, all unwatched open ground is striped. Each second, the stripes become exactly the open,
-  unwatched cells that are within a step of the last stripes. Lines of sight are only tested.
-- She moves at most one cell a second, and is never in a wall or a closed gate.
-- Staff whom she can't spot in a given second make no difference to her move, or to what she
-  remembers. How far she can spot them is only tested.
-- The map that's handed to the screen has a stripe in exactly the striped cells, and the count is
-  the number of those. Putting the two on the screen is only tested.
-- The drill's film has her true place in each second, and is released only when the drill is over.
-  At each slip that's found in it, she's unseen on ground that you had watched or gated earlier.
-  That no slip is missed, and which is the worst, are only tested.
+- **The stripes.** Until she's found, she's on a striped cell. She's found exactly when her cell is
+  watched, so clearing every stripe always finds her. At first, all unwatched open ground is
+  striped. Each second, the stripes become exactly the open, unwatched cells that are within a step
+  of the last stripes. If she isn't found, the drill runs until the clock is out or you call it off.
+- **Sight.** A cell is watched exactly when it's within somebody's range, and the straight line to
+  it finds a cell that's no hedge or pen in each column that it crosses (or each row, if it's
+  steep). Such a line could pass between two hedges that only touch at a corner. That no zoo lets
+  anybody see through such a gap is tested, for every pair of cells.
+- **The count.** The map that's handed to the screen has a stripe in exactly the striped cells, and
+  the count is the number of those. Putting the two on the screen is only tested.
+- **Her moves.** She moves at most one cell a second, and is never in a wall or a closed gate. Staff
+  whom she can't spot in a given second, at the distances in NOTES.md, make no difference to her
+  move or to what she remembers. She has notes on exactly those whom she has spotted. How well she
+  uses them to dodge is only tested.
+- **Gates.** Only gateways are closed, and never more than there are padlocks. A gate can always be
+  opened, and can be closed whenever a padlock is spare.
+- **The staff.** Each second they move on to the next cell of their route, which is at most a step
+  away and is never a wall. A route ends at its post or first stop, and a lap passes every stop. The
+  order of the stops, that the way is the shortest, and how long a climb takes are only tested.
+- **Nothing gives her away.** Two drills that differ only in where she is and what she knows start
+  alike, and stay alike until she's found in one. Enter and `g` have the same effect and the same
+  refusal in both, and their pages are drawn with the same characters and colors. The code that
+  reads the keys, runs the clock and hands the page to the terminal is only tested.
+- **The replay.** It has the drill's own film, which is released only when the drill is over, and
+  has her true place and the true scene for each second. Its slips are exactly those that NOTES.md
+  defines, and "the moment" is the one with the fewest stripes. Its line of commentary says that she
+  never got through exactly when she was never unseen on ground that you had watched or gated
+  earlier. Drawing her, her trail and the slips, and the rest of its wording, are only tested.
 
-Also only tested: how well she dodges, how the staff follow orders, the keys, that the screen doesn't
-give her away, and that each zoo can be swept clean in time. The proofs don't rule out a panic.
+Also only tested: that no text runs off the page, that each zoo is connected and can be swept clean
+in time, and that the terminal is put back.
+
+The proofs cover calls that return, and don't rule out a panic. It's checked at run time that an
+order names a gateway, or somebody of the right role and a place that they can reach, and that she
+has somewhere to step when a gate closes on her.
 
 ## The code
 In src/, `drill` holds the rules together, from `zoo`, `sight`, `staff`, `stripes`, `scene` and
