@@ -43,7 +43,7 @@ not. You win when any of your staff sees her.
   watched, so clearing every stripe always finds her. At first, all unwatched open ground is
   striped. Each second, the stripes become exactly the open, unwatched cells that are within a step
   of the last stripes. If she isn't found, the drill runs until the clock is out or you call it off.
-- **Sight.** A cell is watched exactly when it's within somebody's range, and the straight line to
+- **Sight.** A cell is watched in a second exactly when it's in somebody's range, and the line to
   it finds a cell that's no hedge or pen in each column that it crosses (or each row, if it's
   steep). Such a line could pass between two hedges that only touch at a corner. That no zoo lets
   anybody see through such a gap is tested, for every pair of cells.

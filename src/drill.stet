@@ -36,7 +36,11 @@ pub type Drill {
     @keeper == old @keeper
       and @scene.striped == old @scene.striped
       and @scene.closed == old @scene.closed
+      and @scene.watched == old @scene.watched
   }
+  claim @keeper.notes.size == @scene.team.size
+  // No order ends the drill, or starts it again.
+  claim every method except [advance, call_off] { @outcome == old @outcome }
   claim every method { @zoo == old @zoo and @level == old @level }
   // Only gateways are ever closed, and no more of them than there are padlocks.
   claim can_padlock(@padlocked, @zoo, @level) and can_padlock(@scene.closed, @zoo, @level)
@@ -70,6 +74,11 @@ pub fn Drill.new(level: Level, seed: Int) -> Drill {
   claim result.scene.team.size == level.patrols + level.lookouts
   claim every member in result.scene.team { member.at == result.zoo.entrance }
   claim not result.padlocked.has(true) and not result.scene.closed.has(true)
+  claim every note in result.keeper.notes { note is none }
+  claim every cell in 0..cell_count {
+    result.scene.watched[cell] == result.scene.team.any(member => member.sees(result.zoo, cell))
+  }
+
   claim every cell in 0..cell_count {
     result.scene.striped[cell]
       == (not result.zoo.is_wall(cell)
@@ -156,6 +165,8 @@ pub fn Drill.advance(edit self) {
 }
 
 pub fn Drill.call_off(edit self) {
+  claim if old @outcome is none { @outcome == :called_off } else { @outcome == old @outcome }
+
   if @outcome is none { @outcome = :called_off }
 }
 

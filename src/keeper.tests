@@ -48,7 +48,7 @@ test "she spots a patrol over a hedge if it's near, and along a path if it's far
   expect can_spot(zoo, 0, Member.new(:patrol, 12)) and not can_spot(zoo, 0, Member.new(:patrol, 13))
 }
 
-test "she spots a lookout over a hedge from 8 cells, up the ladder or not, and along a path from 12" {
+test "she spots a lookout from 8 cells over a hedge, up the ladder or not, and 12 along a path" {
   zoo = Zoo.new(block)
   (column, row, is_seen) = each((7, 0, true), (8, 0, false), (7, 7, true), (8, 7, false))
   var lookout = Member.new(:lookout, cell_at(column, row))
