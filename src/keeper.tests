@@ -72,6 +72,13 @@ test "she goes by the old loop if a patrol's orders change out of her sight" {
   expect keeper.moved(zoo, no_gates, [elsewhere], 2).notes[0]?.at == 10
 }
 
+test "she backs away from a patrol in plain view, even toward where she last saw another" {
+  zoo = Zoo.new(block)
+  keeper = Keeper { ..Keeper.new(8, 2, 0), notes: [none, Member.new(:patrol, 12)] }
+  team = [patrolling(zoo, [4, 14]), Member.new(:patrol, cell_at(9, 7))]
+  expect keeper.moved(zoo, no_gates, team, 2).at == 9
+}
+
 test "she steps out of a gateway as it closes" {
   var closed = no_gates
   closed[1] = true
