@@ -61,6 +61,18 @@ fn sightings(zoo: Zoo, from: Cell, team: [Member]) -> List<Member?> {
   team.map(member => if can_spot(zoo, from, member) { member } else { none })
 }
 
+// Whether the second note is the first, a second later.
+spec fn follows(before: Member?, after: Member?) -> Bool {
+  if before is some(known) { after is some(next) and staff.has_advanced(known, next) }
+}
+
+// Whether one of the people who were in her sight, and are now where her notes say, sees the cell.
+spec fn is_exposed(zoo: Zoo, cell: Cell, seen: [Member?], notes: [Member?]) -> Bool {
+  any i in 0..min(seen.size, notes.size) {
+    seen[i] is not none and notes[i] is some(member) and member.sees(zoo, cell)
+  }
+}
+
 // Returns her a second later, when she has looked around and made her move.
 pub fn Keeper.moved(self, zoo: Zoo, closed: Layer, team: [Member], second: Int) -> Keeper {
   claim is_step(@at, result.at) and is_open(zoo, closed, result.at)
@@ -70,6 +82,22 @@ pub fn Keeper.moved(self, zoo: Zoo, closed: Layer, team: [Member], second: Int) 
   claim if team.size == @notes.size {
     every i in 0..team.size {
       (result.notes[i] is not none) == (@notes[i] is not none or is_spotted(zoo, @at, team[i]))
+    }
+  }
+
+  // She's right about everybody whom she can spot, and takes the rest to keep to their old orders.
+  claim if team.size == @notes.size {
+    every i in 0..team.size {
+      follows(if is_spotted(zoo, @at, team[i]) { team[i] } else { @notes[i] }, result.notes[i])
+    }
+  }
+
+  // None of them sees her, unless they see every cell that she could have stepped to.
+  claim if is_exposed(zoo, result.at, spotted(zoo, @at, team), result.notes) {
+    every cell in 0..cell_count {
+      if is_step(@at, cell) and is_open(zoo, closed, cell) {
+        is_exposed(zoo, cell, spotted(zoo, @at, team), result.notes)
+      }
     }
   }
 
@@ -121,6 +149,7 @@ fn notes_for_next_second(notes: [Member?], seen: [Member?]) -> List<Member?> {
   claim result.size == notes.size
   claim every i in 0..notes.size {
     (result[i] is none) == (seen[i] is none and notes[i] is none)
+      and follows(seen[i] else notes[i], result[i])
   }
 
   var next = List.filled_by(notes.size, i => seen[i] else notes[i])
