@@ -14,7 +14,8 @@
 2. The stripes are exactly the places that she could have reached unseen.
 3. The count on the screen is exactly the number of striped cells on the screen.
 4. She moves one cell at a time, and never through a wall or a closed gate.
-5. A patrol that she hasn't seen makes no difference to her route.
+5. A patrol that she hasn't seen makes no difference to her route. The staff whom she can spot
+   never see her while she has a step that would avoid them all.
 6. Nothing on the screen gives her away until the drill is over.
 7. The replay shows the path that she really took, and a moment at which she really got through.
    It says that she never got through only if she didn't.

@@ -51,8 +51,9 @@ not. You win when any of your staff sees her.
   the count is the number of those. Putting the two on the screen is only tested.
 - **Her moves.** She moves at most one cell a second, and is never in a wall or a closed gate. Staff
   whom she can't spot in a given second, at the distances in NOTES.md, make no difference to her
-  move or to what she remembers. She has notes on exactly those whom she has spotted. How well she
-  uses them to dodge is only tested.
+  move or to what she remembers. She has notes on exactly those whom she has spotted, from her latest
+  sighting of each. Those whom she can spot never see her if she has an open step that none of them
+  would see. How well she plans beyond that one second is only tested.
 - **Gates.** Only gateways are closed, and never more than there are padlocks. A gate can always be
   opened, and can be closed whenever a padlock is spare.
 - **The staff.** Each second they move on to the next cell of their route, which is at most a step

@@ -139,10 +139,42 @@ fn Keeper.act_on(self, seen: [Member?], zoo: Zoo, closed: Layer, second: Int) ->
   }
 
   worth = worth_of_cells(zoo, closed, notes.filter_map(note => note), hideout)
-  at = grid.steps_from(@at).filter(cell => zoo.admits(closed, cell)).max_by(cell => worth[cell])
-    else panic("there's a path beside every gateway")
-
+  at = best_step(zoo, closed, @at, watched_for_sure(zoo, seen, notes), worth)
   Keeper { at, notes, hideout, seed: @seed }
+}
+
+// Returns what the people in her sight are about to watch. About the others, she may be wrong.
+fn watched_for_sure(zoo: Zoo, seen: [Member?], notes: [Member?]) -> Layer {
+  claim every cell in 0..cell_count { result[cell] == is_exposed(zoo, cell, seen, notes) }
+
+  var in_sight = List<Member>()
+  for index, note in notes {
+    invariant every cell in 0..cell_count {
+      in_sight.any(member => member.sees(zoo, cell)) == is_exposed(zoo, cell, seen, notes[..index])
+    }
+
+    if seen[index] is not none and note is some(member) { in_sight.push(member) }
+  }
+
+  staff.watched_by(in_sight, zoo)
+}
+
+// Even if no step is worth anything, she takes one that isn't sure to be watched.
+fn best_step(
+  zoo: Zoo,
+  closed: Layer,
+  from: Cell,
+  watched: Layer,
+  worth: [Int; cell_count],
+) -> Cell {
+  claim is_step(from, result) and is_open(zoo, closed, result)
+  claim every cell in 0..cell_count {
+    if watched[result] and is_step(from, cell) and is_open(zoo, closed, cell) { watched[cell] }
+  }
+
+  steps = grid.steps_from(from).filter(cell => zoo.admits(closed, cell))
+  steps.max_by(cell => (not watched[cell], worth[cell]))
+    else panic("there's a path beside every gateway")
 }
 
 fn notes_for_next_second(notes: [Member?], seen: [Member?]) -> List<Member?> {
