@@ -1,3 +1,4 @@
+import extra/tui { Frame }
 import ./drill { Drill }
 import ./levels { Level }
 
@@ -29,4 +30,17 @@ test "a gate that was opened again gets the blame" {
   expect replay.film[replay.second].keeper_at == 15
   expect commentary(replay)
     == "THE MOMENT: she walks through a gate that you had closed until 0:05."
+}
+
+test "the mark under the chart is at a bar for the second that's showing" {
+  var drill = corridor("@@" + "  ".repeat(19))
+  drill.send_patrol(0, [19])
+  var replay = replay_at_end(drill), frame = Frame.new((80, 24))
+  replay.seek(14)
+  draw_timeline(edit frame, replay)
+  [bars, marks] = frame.text().lines()[18..20] else panic("the chart has two rows")
+  column = marks.find('^') else panic("there's no mark")
+
+  // The count falls from 16 by one a second, so the lowest bar stands for 0:14 and 0:15.
+  expect replay.film[14].scene.striped_count() == 2 and bars.char_list()[column] == '▁'
 }
