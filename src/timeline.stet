@@ -37,3 +37,17 @@ test "the chart goes as far as the drill has, and is scaled to its highest count
   expect chart(seconds(last_column, 3).map(second => [80, 40, 1, 0][second])) == "▇▄▁_"
   expect chart(seconds(0, 0).map(_ => 5)) == "▇".repeat(board.width)
 }
+
+test "a mark is under the bar for its second, or else for the nearest earlier one that has a bar" (
+  size: u16,
+  position: u16,
+) {
+  length = Size(size % each(60, 601))
+  second = Size(position % (length + 1))
+  var frame = Frame.new((page.columns, page.rows))
+  point_at(edit frame, length, second, "^", page.plain)
+  column = frame.text().lines()[top + 1].find('^') else panic("there's no mark")
+
+  charted = seconds(length, length)
+  expect charted[column] <= second and not charted.any(other => charted[column] < other <= second)
+}
