@@ -27,9 +27,9 @@ pub fn draw(edit frame: Frame, counts: [Size]) {
   frame.put(page.panel_left, top, "stripes over time", page.dim)
 }
 
-// Draws a mark below one second of the chart.
+// Draws a mark below the first bar for this second, or for the nearest earlier one that has a bar.
 pub fn point_at(edit frame: Frame, length: Size, second: Size, mark: Str, style: Style) {
-  column = if length == 0 { 0 } else { second * last_column / length }
+  column = seconds(length, second).find_max_by(charted => charted) else panic("0 has a bar")
   frame.put(column, top + 1, mark, style)
 }
 
