@@ -175,6 +175,12 @@ test "a lookout walks to the post, climbs and watches" {
   expect player.sees("L3 on watch")
 }
 
+test "pressing Enter again while a lookout climbs doesn't start the climb again" {
+  var player = Player()
+  player.press("3kk\r....\r.")
+  expect player.sees("L3 on watch")
+}
+
 test "nobody can be sent into a wall" {
   var player = Player()
   player.press(each("1", "3") + "j\r")
