@@ -57,6 +57,9 @@ pub fn Member.post(edit self, zoo: Zoo, post: Cell) {
   claim end_of_walk(@at, @ahead) == post and if old @lap.is_empty() { @lap.is_empty() }
   claim if keeps_to_paths(old self, zoo) { keeps_to_paths(self, zoo) }
 
+  // Repeating their order changes nothing, however far they've got with it.
+  claim if end_of_walk(old @at, old @ahead) == post { self == old self }
+
   if @at == post and @ahead.is_empty() { return }
   @ahead = paths.walk(zoo, @at, post) + List.filled(climb_seconds, post)
   @lap = []
