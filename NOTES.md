@@ -34,6 +34,8 @@
   45 seconds. She plans 40 seconds ahead, and takes the gates to stay as they are.
 - Staff start at the entrance, and take the shortest way between stops. A patrol with one stop
   stands there. Choosing somebody else drops a loop that's half drawn.
+- A lookout starts up the ladder, at the entrance. A new post brings them down at once, even while
+  the clock is paused. Giving them the post that they already have changes nothing.
 - A crossing is a step, unseen, onto ground that was watched or gated later than her last crossing.
   It's a slip unless it comes within 10 seconds of the last crossing, so a run of them counts once,
   at its start. Of two equally bad slips, the later is shown.

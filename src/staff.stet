@@ -60,7 +60,7 @@ pub fn Member.post(edit self, zoo: Zoo, post: Cell) {
   // Repeating their order changes nothing, however far they've got with it.
   claim if end_of_walk(old @at, old @ahead) == post { self == old self }
 
-  if @at == post and @ahead.is_empty() { return }
+  if (@ahead.last() else @at) == post { return }
   @ahead = paths.walk(zoo, @at, post) + List.filled(climb_seconds, post)
   @lap = []
 }
