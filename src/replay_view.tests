@@ -44,3 +44,15 @@ test "the mark under the chart is at a bar for the second that's showing" {
   // The count falls from 16 by one a second, so the lowest bar stands for 0:14 and 0:15.
   expect replay.film[14].scene.striped_count() == 2 and bars.char_list()[column] == '▁'
 }
+
+test "a gate that she slipped through is shown closed when it's closed again" {
+  var drill = corridor("@@" + "  ".repeat(14) + "[]" + "  ".repeat(12))
+  for seconds in [5, 190, 5] {
+    _ = drill.toggle_gate(15)
+    for _ in 0..seconds { drill.advance() }
+  }
+
+  var frame = Frame.new((80, 24))
+  draw(edit frame, replay_at_end(drill))
+  expect frame.text().lines()[page.board_top].char_list()[30..32] == ['!', 'X']
+}
