@@ -80,8 +80,17 @@ table gate_tile(is_closed: Bool, is_padlocked: Bool) -> Tile {
   true  | false => Tile { left: '[', right: 'X', style: open_style }
 }
 
+// A gateway's right half is an X just when it's closed, unless a stripe or a label is there.
+spec fn shows_gate(tile: Tile, zoo: Zoo, scene: Scene, cell: Cell, mark: Mark?) -> Bool {
+  has_label = mark is some(over) and over.label != ' '
+  if zoo.ground[cell] is :gateway and not scene.striped[cell] and not has_label {
+    (tile.right == 'X') == scene.closed[cell]
+  }
+}
+
 fn tile_at(zoo: Zoo, scene: Scene, padlocked: Layer, cell: Cell, mark: Mark?) -> Tile {
   claim (result.right == stripe) == scene.striped[cell]
+  claim shows_gate(result, zoo, scene, cell, mark)
 
   (left, right) = zoo.lettering[cell]
   var tile = match zoo.ground[cell] {
@@ -108,6 +117,7 @@ pub fn tiles(zoo: Zoo, scene: Scene, padlocked: Layer, marks: Map<Cell, Mark>) -
   claim result.size == cell_count
   claim every cell in 0..cell_count { (result[cell].right == stripe) == scene.striped[cell] }
   claim result.count(tile => tile.right == stripe) == scene.striped_count()
+  claim every cell in 0..cell_count { shows_gate(result[cell], zoo, scene, cell, marks.get(cell)) }
 
   var drawn = List<Tile>()
   for cell in 0..cell_count {
