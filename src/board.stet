@@ -25,7 +25,7 @@ pub const closed_style = Style { color: :numbered(231), background: :numbered(16
 const cursor_style = Style { color: :numbered(226), background: :numbered(16), reverse: true }
 
 // Something that's drawn over the ground, such as a person or a route. On a striped cell there's
-// no room for its label.
+// no room for its label. Without a label, it leaves the right half of a gate showing.
 pub data Mark { glyph: Char, label: u8 = ' ', color: Color, background: Color? = none }
 
 pub data Tile { left: Char, right: Char, style: Style }
@@ -105,7 +105,8 @@ fn tile_at(zoo: Zoo, scene: Scene, padlocked: Layer, cell: Cell, mark: Mark?) ->
   if mark is some(over) {
     background = over.background else tile.style.background
     style = Style { color: over.color, background, bold: true }
-    tile = Tile { left: over.glyph, right: Char(over.label), style }
+    beside = if over.label == ' ' { tile.right } else { Char(over.label) }
+    tile = Tile { left: over.glyph, right: beside, style }
   }
 
   if scene.striped[cell] { tile.right = stripe }
