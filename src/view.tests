@@ -165,6 +165,12 @@ test "Backspace takes back a stop, and Esc or choosing somebody else drops the l
   expect player.search().orders.stops.is_empty()
 }
 
+test "Backspace works on a terminal that sends it as Ctrl-H" {
+  var player = Player()
+  player.press("k\rk\r\x08")
+  expect player.search().orders.stops == [cell_at(14, 14)]
+}
+
 test "a lookout walks to the post, climbs and watches" {
   var player = Player()
   player.press("3kk\r")
