@@ -171,6 +171,29 @@ test "Backspace works on a terminal that sends it as Ctrl-H" {
   expect player.search().orders.stops == [cell_at(14, 14)]
 }
 
+// What different terminals send for Backspace, Enter, Up, Shift-Up, Home and End.
+const spellings: List<List<Text>> = [
+  ["\x7f", "\x08"],
+  ["\r", "\x1bOM"],
+  ["\x1b[A", "\x1bOA"],
+  ["\x1b[1;2A", "\x1b[a"],
+  ["\x1b[H", "\x1bOH", "\x1b[1~", "\x1b[7~"],
+  ["\x1b[F", "\x1bOF", "\x1b[4~", "\x1b[8~"],
+]
+
+test "a key does the same in the drill and the replay, however the terminal spells it" {
+  key = spellings[each(0..spellings.size)]
+  var start = Player()
+  start.press(each("k\rk", "...Xh"))
+  pages = key.map(spelling => {
+    var player = copy start
+    player.press(spelling)
+    player.runs
+  })
+
+  expect pages.all(drawn => drawn == pages[0])
+}
+
 test "a lookout walks to the post, climbs and watches" {
   var player = Player()
   player.press("3kk\r")
