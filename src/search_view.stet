@@ -56,7 +56,7 @@ fn handle_order_keys(edit orders: Orders, edit drill: Drill) {
 
   if ui.is_pressed(:tab) { orders.select((orders.selected + 1) % team_size) }
   if ui.is_pressed(:enter) { orders.confirm(edit drill) }
-  if ui.is_pressed(:backspace) { orders.undo_stop() }
+  if ui.is_pressed(:backspace) or ui.is_pressed(:char('h'), mods: :ctrl) { orders.undo_stop() }
   if ui.is_pressed(:escape) { orders.cancel() }
   if ui.is_pressed(:char('g')) { orders.use_gate(edit drill) }
 }
