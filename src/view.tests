@@ -6,6 +6,7 @@ import ./levels
 import ./replay { Replay }
 import ./scene { Scene }
 import ./search { Search }
+import ./timeline
 
 type Player { app: App, session: ui.Session, screen: Text = "", runs: List<List<tui.Run>> = [] }
 
@@ -246,6 +247,51 @@ test "whatever is pressed, the count is the number of striped cells on the scree
   }
 }
 
+// Returns what the left half of a path or a gateway may show, when no loop is being drawn.
+fn fitting_glyphs(search: Search, cell: Cell) -> List<Char> {
+  (drill, scene) = (search.drill, search.drill.scene)
+  chosen = scene.team[search.orders.selected]
+  people = scene.team.filter(member => member.at == cell)
+  if not people.is_empty() {
+    return people.map(member => if member.role is :patrol { 'P' } else { 'L' })
+  }
+
+  if drill.zoo.ground[cell] is :gateway {
+    return if drill.padlocked[cell] { ['X'] } else { ['['] }
+  }
+
+  if chosen.ahead.has(cell) or chosen.lap.has(cell) { return ['•'] }
+  if scene.striped[cell] { [board.stripe] } else if scene.watched[cell] { ['·'] } else { [' '] }
+}
+
+fn Player.check_map(self) {
+  search = @search()
+  lines = @screen.lines()[1..=grid.rows].map(line => line.char_list())
+  for cell in 0..grid.cell_count {
+    if search.drill.zoo.is_wall(cell) { continue }
+    expect fitting_glyphs(search, cell).has(lines[grid.row_of(cell)][grid.column_of(cell) * 2])
+  }
+}
+
+test "the map shows the staff, the chosen route, the padlocks and what's watched or bare" {
+  var player = Player()
+  player.press_at([(8, 8), (14, 5), (20, 8)], "g")
+  player.check_map()
+  player.press_at([(14, 10), (9, 8), (14, 6), (19, 8), (19, 8)], "\r")
+  player.press("3")
+  player.press_at([(14, 14)], "\r")
+  for _ in 0..40 {
+    player.press(".\t")
+    player.check_map()
+  }
+
+  // The loop around the pond is sealed off, so some of it is neither striped nor watched.
+  scene = player.search().drill.scene
+  expect [cell_at(9, 8), cell_at(19, 8)].any(
+    cell => not scene.striped[cell] and not scene.watched[cell]
+  )
+}
+
 fn Player.zebra_cell(self) -> Int? {
   for row, line in @screen.lines()[1..=grid.rows] {
     if line.char_list().first_items(board.width).find('Z') is some(column) {
@@ -385,6 +431,41 @@ test "n visits each slip in turn" {
 test "the replay's chart points at the slips, and at the second that's showing" {
   marks = after_leaky_sweep().screen.lines()[grid.rows + 2]
   expect marks.contains("!") and marks.find('^') == board.width - 1
+}
+
+test "the chart in a drill has a bar for the count at each of its seconds so far" {
+  var player = Player()
+  player.press_at([(2, 12), (2, 4), (14, 2), (14, 2)], "\r")
+  player.press(".".repeat(60))
+  drill = player.search().drill
+  counts = timeline.seconds(480, 60).map(second => drill.striped_count_at(second))
+  var expected = tui.Frame.new((80, 24))
+  timeline.draw(edit expected, counts)
+  expect player.screen.lines()[grid.rows + 1] == expected.text().lines()[grid.rows + 1]
+}
+
+test "the replay's chart has a ! for each slip, and its commentary names who looked away" {
+  var player = after_leaky_sweep()
+  replay = player.replay()
+  var expected = tui.Frame.new((80, 24))
+  for slip in replay.slips {
+    timeline.point_at(edit expected, 480, slip.second, "!", page.plain)
+  }
+
+  timeline.point_at(edit expected, 480, 480, "^", page.plain)
+  expect player.screen.lines()[grid.rows + 2] == expected.text().lines()[grid.rows + 2]
+
+  // The others never leave the entrance, so they never look away.
+  for slip in replay.slips {
+    player.press("n")
+    expect player.sees("ground that patrol 1 last watched at {page.clock(slip.held_at)}.")
+  }
+}
+
+test "each drill after the first uses the next seed" {
+  var again = Player(7)
+  again.press("Xr")
+  expect again.search().drill == Player(8).search().drill
 }
 
 test "z leads from the replay to the list of zoos" {
