@@ -247,6 +247,32 @@ test "whatever is pressed, the count is the number of striped cells on the scree
   }
 }
 
+// The proofs don't rule out a panic, so this tries every key that each screen listens for.
+test "no mix of keys, waits and resizes panics or miscounts, on any screen" (
+  seed: Int,
+  level: u8,
+  choices: [u8; 40],
+) {
+  set_time_limit(120s)
+  var player = Player(seed, level % levels.all.size)
+  for choice in choices {
+    if choice % 8 == 7 { player.wait(500ms) }
+    if choice % 32 == 31 {
+      player.session.resize((1, 1))
+      player.wait(200ms)
+      player.session.resize((80, 24))
+      player.look()
+    }
+
+    events = player.session.active_events().filter(event => event is not :key(:char('q'), _))
+    player.session.send_event(events[choice % events.size])
+    player.look()
+    if player.app.screen is not :choosing_zoo {
+      expect player.count_matches_stripes() and player.stripes_are_in_place()
+    }
+  }
+}
+
 // Returns what the left half of a path or a gateway may show, when no loop is being drawn.
 fn fitting_glyphs(search: Search, cell: Cell) -> List<Char> {
   (drill, scene) = (search.drill, search.drill.scene)
