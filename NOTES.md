@@ -3,11 +3,18 @@
 ## Open questions
 - **How much does she learn from seeing a patrol?** SPEC.md says that she chooses her route from
   patrols she has seen. Here one sighting teaches her that person's orders at the time, including
-  the whole loop. She doesn't learn of new orders until she sees that person again.
+  the whole loop, and even an order that they haven't yet taken a step of. A glimpse over a hedge
+  counts. She doesn't learn of new orders until she sees that person again. The alternative is that
+  she knows only the steps that she has watched, which would make her easier to catch.
+- **Should she forget somebody who plainly isn't where she expects?** Here she goes on planning
+  around their old orders, unless that would let somebody in her sight see her in the next second.
+  Forgetting them would make her harder to trick.
 - **How does a drill end?** SPEC.md doesn't say. Here it ends when somebody sees her, when the
   clock runs out or when you call it off.
 - **Which moment "let her through"?** She may cross your sweep often, or never. The replay marks
-  each slip, as defined below, and picks out the one at which the fewest cells were striped.
+  each slip, as defined below, and picks out the one at which the fewest cells were striped. A run
+  of crossings is judged by its start, so a costlier one later in the run isn't marked. The
+  alternative is to judge every crossing.
 
 ## Rules that must always hold
 1. While she's hidden, the keeper is inside the striped area.
@@ -30,6 +37,8 @@
   exactly between two cells is blocked only if both block it.
 - She spots staff up to 12 cells away along a clear line. Over hedges, she spots a patrol within 5
   cells and a lookout within 8.
+- She looks around just before she moves, so the replay says "spotted by her" from the second after
+  somebody comes into her view.
 - She starts on a striped cell, more often far from the entrance, and picks a new hiding place every
   45 seconds. She plans 40 seconds ahead, and takes the gates to stay as they are.
 - Staff start at the entrance, and take the shortest way between stops. A patrol with one stop
@@ -39,6 +48,7 @@
 - A crossing is a step, unseen, onto ground that was watched or gated later than her last crossing.
   It's a slip unless it comes within 10 seconds of the last crossing, so a run of them counts once,
   at its start. Of two equally bad slips, the later is shown.
+- Ctrl-H counts as Backspace.
 - A second of the drill takes 0.4 seconds, or 0.1 at the fast speed.
 - In a terminal that's smaller than 80 by 24, the map is hidden and the clock waits.
 - Each drill after the first uses the next seed. Nothing is saved.

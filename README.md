@@ -55,10 +55,13 @@ not. You win when any of your staff sees her.
   sighting of each. Those whom she can spot never see her if she has an open step that none of them
   would see. How well she plans beyond that one second is only tested.
 - **Gates.** Only gateways are closed, and never more than there are padlocks. A gate can always be
-  opened, and can be closed whenever a padlock is spare.
+  opened, and can be closed whenever a padlock is spare. On the map that's handed to the screen, a
+  gateway's right half is an X exactly when it's closed, unless a stripe or somebody's number is
+  there.
 - **The staff.** Each second they move on to the next cell of their route, which is at most a step
-  away and is never a wall. A route ends at its post or first stop, and a lap passes every stop. The
-  order of the stops, that the way is the shortest, and how long a climb takes are only tested.
+  away and is never a wall. A route ends at its post or first stop, and a lap passes every stop.
+  Repeating a lookout's order changes nothing. The order of the stops, that the way is the shortest,
+  and how long a climb takes are only tested.
 - **Nothing gives her away.** Two drills that differ only in where she is and what she knows start
   alike, and stay alike until she's found in one. Enter and `g` have the same effect and the same
   refusal in both, and their pages are drawn with the same characters and colors. The code that
@@ -69,12 +72,14 @@ not. You win when any of your staff sees her.
   never got through exactly when she was never unseen on ground that you had watched or gated
   earlier. Drawing her, her trail and the slips, and the rest of its wording, are only tested.
 
-Also only tested: that no text runs off the page, that each zoo is connected and can be swept clean
-in time, and that the terminal is put back.
+Also only tested: where the staff and their routes are drawn, the chart and its marks, that no text
+runs off the page, that each zoo is connected and can be swept clean in time, and that the terminal
+is put back.
 
-The proofs cover calls that return, and don't rule out a panic. It's checked at run time that an
-order names a gateway, or somebody of the right role and a place that they can reach, and that she
-has somewhere to step when a gate closes on her.
+The proofs cover calls that return, and don't rule out a panic. A test looks for one with random
+keys on every screen. It's checked at run time that an order names a gateway, or somebody of the
+right role and a place that they can reach, and that she has somewhere to step when a gate closes on
+her.
 
 ## The code
 In src/, `drill` holds the rules together, from `zoo`, `sight`, `staff`, `stripes`, `scene` and
