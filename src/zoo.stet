@@ -34,8 +34,6 @@ pub fn Zoo.new(drawing: Str) -> Zoo {
   var ground = [Ground.hedge; cell_count], lettering = [(u8('#'), u8('#')); cell_count]
   var entrance: Cell? = none
   for row, line in drawing.lines() {
-    invariant if entrance is some(at) { ground[at] is :path and at < row * grid.columns }
-
     for column in 0..line.size / 2 {
       invariant if entrance is some(at) { ground[at] is :path and at < row * grid.columns + column }
       invariant column <= grid.columns
