@@ -47,13 +47,14 @@ not. You win when any of your staff sees her.
   it finds a cell that's no hedge or pen in each column that it crosses (or each row, if it's
   steep). Such a line could pass between two hedges that only touch at a corner. That no zoo lets
   anybody see through such a gap is tested, for every pair of cells.
-- **The count.** The map that's handed to the screen has a stripe in exactly the striped cells, and
-  the count is the number of those. Putting the two on the screen is only tested.
+- **The count.** The map that's handed to the screen has a stripe in the right half of exactly the
+  striped cells, and the count is the number of those. The left halves, and putting the map and the
+  count on the screen, are only tested.
 - **Her moves.** She moves at most one cell a second, and is never in a wall or a closed gate. Staff
   whom she can't spot in a given second, at the distances in NOTES.md, make no difference to her
-  move or to what she remembers. She has notes on exactly those whom she has spotted, from her latest
-  sighting of each. Those whom she can spot never see her if she has an open step that none of them
-  would see. How well she plans beyond that one second is only tested.
+  move or to what she remembers. She has notes on exactly those whom she has spotted, from her
+  latest sighting of each. Those whom she can spot never see her if she has an open step that none
+  of them would see. How well she plans beyond that one second is only tested.
 - **Gates.** Only gateways are closed, and never more than there are padlocks. A gate can always be
   opened, and can be closed whenever a padlock is spare. On the map that's handed to the screen, a
   gateway's right half is an X exactly when it's closed, unless a stripe or somebody's number is

@@ -203,6 +203,9 @@ pub fn Drill.post_lookout(edit self, member: Size, post: Cell) {
 
   claim paths.end_of_walk(@scene.team[member].at, @scene.team[member].ahead) == post
   claim @scene.team.without(member) == (old @scene.team).without(member)
+  claim if old paths.end_of_walk(@scene.team[member].at, @scene.team[member].ahead) == post {
+    @scene == old @scene
+  }
 
   @scene.team[member].post(@zoo, post)
 }
