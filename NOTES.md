@@ -1,20 +1,9 @@
 # Notes
 
 ## Open questions
-- **How much does she learn from seeing a patrol?** SPEC.md says that she chooses her route from
-  patrols she has seen. Here one sighting teaches her that person's orders at the time, including
-  the whole loop, and even an order that they haven't yet taken a step of. A glimpse over a hedge
-  counts. She doesn't learn of new orders until she sees that person again. The alternative is that
-  she knows only the steps that she has watched, which would make her easier to catch.
-- **Should she forget somebody who plainly isn't where she expects?** Here she goes on planning
-  around their old orders, unless that would let somebody in her sight see her in the next second.
-  Forgetting them would make her harder to trick.
-- **How does a drill end?** SPEC.md doesn't say. Here it ends when somebody sees her, when the
-  clock runs out or when you call it off.
-- **Which moment "let her through"?** She may cross your sweep often, or never. The replay marks
-  each slip, as defined below, and picks out the one at which the fewest cells were striped. A run
-  of crossings is judged by its start, so a costlier one later in the run isn't marked. The
-  alternative is to judge every crossing.
+- **Does a leak that's already under way count in a look ahead?** Only seconds after the present
+  count, so here it's counted at the next second. The alternative is to leave it out because its run
+  began earlier, but then the page could say "No leaks" while the stripes spread.
 
 ## Rules that must always hold
 1. While she's hidden, the keeper is inside the striped area.
@@ -27,10 +16,25 @@
 7. The replay shows the path that she really took, and a moment at which she really got through.
    It says that she never got through only if she didn't.
 8. Only gateways are closed, and never more of them than there are padlocks.
-9. The staff move one cell a second along their routes, and are never in a wall.
+9. The staff move one cell a second along their routes, except while they wait or climb, and are
+   never in a wall.
 10. Everything on a page fits in 80 columns and 24 rows.
+11. If you send off any half-drawn loop and give no other order, the drill matches the look ahead,
+    second for second and cell for cell, until she's found.
+12. Looking ahead changes nothing in the drill or its replay, and tells you nothing about where she
+    is.
 
 ## Other rules
+The owner has settled these four:
+- One sighting, even over a hedge, teaches her that person's whole orders at the time, waits
+  included. She doesn't learn of new orders until she sees that person again.
+- She doesn't forget somebody who isn't where she expects. She goes on planning around their old
+  orders, unless that would let somebody in her sight see her in the next second.
+- A drill ends when somebody sees her, when the clock runs out or when you call it off with `X`.
+- A run of crossings is judged by its start. "The moment" is the slip at which the fewest cells were
+  striped.
+
+In the drill and the replay:
 - A gate swings at the next second, and not when its key is pressed. If she's in the gateway then,
   she steps out on either side, and so do the stripes.
 - Ranges are circles, which reach half a cell beyond the distance given. A line of sight that runs
@@ -43,6 +47,13 @@
   45 seconds. She plans 40 seconds ahead, and takes the gates to stay as they are.
 - Staff start at the entrance, and take the shortest way between stops. A patrol with one stop
   stands there. Choosing somebody else drops a loop that's half drawn.
+- A wait is from 0 to 60 seconds, and goes with its stop if that's taken back. A patrol that reaches
+  a stop at second T with a wait of N is there through T+N, on every lap. Passing over the cell on
+  the way to another stop causes no wait. A patrol that's sent off while on its first stop has
+  reached it in that second.
+- A waiting patrol sees as usual, and a new order ends the wait. The staff list says "waiting" for N
+  seconds from T, so not at T+N, when the patrol is about to move on. A patrol with one stop is
+  "standing" once its wait is over.
 - A lookout starts up the ladder, at the entrance. A new post brings them down at once, even while
   the clock is paused. Giving them the post that they already have changes nothing.
 - A crossing is a step, unseen, onto ground that was watched or gated later than her last crossing.
@@ -52,3 +63,16 @@
 - A second of the drill takes 0.4 seconds, or 0.1 at the fast speed.
 - In a terminal that's smaller than 80 by 24, the map is hidden and the clock waits.
 - Each drill after the first uses the next seed. Nothing is saved.
+
+In the look ahead:
+- It shows what will happen if you give no further order and she stays hidden. Gates that are about
+  to swing count. So does a half-drawn loop, as if it were sent off now, with no stop at the cursor.
+- It ends at the earliest of 120 seconds from now, the end of the clock and the first second with no
+  stripes. Unless it ends clean, its verdict gives the fewest stripes and their earliest second,
+  counting the present.
+- A leak is a second after the present in which some cell is striped that wasn't the second before.
+  An unbroken run counts once, at its start. The newly striped cells are marked in each second of
+  the run.
+- A gate is drawn as it stands in the second that's showing, as in the replay, so one that's about
+  to close is drawn open at the present.
+- It plays at the replay's speed, and doesn't stop at a leak. Leaving it leaves the drill paused.
