@@ -1,9 +1,10 @@
+import ./helpers { stops_at }
 import ./staff { Member }
 
 test "stripes that flow back are red for four seconds, and ones that were never cleared aren't" {
   zoo = Zoo.new("@@" + "  ".repeat(19))
   var member = Member.new(:patrol, 5)
-  member.patrol(zoo, [19])
+  member.patrol(zoo, stops_at([19]))
 
   var scene = Scene.new(zoo, [member]), styles = List<Style>()
   for _ in 0..=5 {

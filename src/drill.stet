@@ -5,7 +5,7 @@ import ./film { Film, Shot }
 import ./grid { Cell, Layer, cell_count, is_step }
 import ./keeper { Keeper }
 import ./levels { Level }
-import ./paths
+import ./paths { Stop }
 import ./scene { Scene }
 import ./staff { Member }
 import ./stripes
@@ -186,12 +186,15 @@ pub fn Drill.striped_count_at(self, second: Size) -> Size {
   @film[second].scene.striped_count()
 }
 
-pub fn Drill.send_patrol(edit self, member: Size, stops: [Cell]) {
+pub fn Drill.send_patrol(edit self, member: Size, stops: [Stop]) {
   require member < @scene.team.size and @scene.team[member].role is :patrol
-  require not stops.is_empty() and stops.all(stop => not @zoo.is_wall(stop))
+  require not stops.is_empty() and stops.all(stop => not @zoo.is_wall(stop.cell))
 
-  claim paths.end_of_walk(@scene.team[member].at, @scene.team[member].ahead) == stops[0]
-  claim every stop in stops { stop == stops[0] or @scene.team[member].lap.has(stop) }
+  claim paths.end_of_walk(@scene.team[member].at, @scene.team[member].ahead) == stops[0].cell
+  claim every stop in stops {
+    stop.cell == stops[0].cell or @scene.team[member].lap.has(stop.cell)
+  }
+
   claim @scene.team.without(member) == (old @scene.team).without(member)
 
   @scene.team[member].patrol(@zoo, stops)

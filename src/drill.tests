@@ -1,4 +1,5 @@
 import ./grid { column_of, row_of }
+import ./helpers { stops_at }
 
 fn corridor(drawing: Str, seconds: Size = 60) -> Drill {
   Drill.new(Level { name: "Test", patrols: 1, lookouts: 0, padlocks: 1, seconds, drawing }, 0)
@@ -10,7 +11,7 @@ fn Drill.run_to_end(edit self) {
 
 test "a patrol that walks down a dead end clears every stripe and finds her" {
   var drill = corridor("@@" + "  ".repeat(19))
-  drill.send_patrol(0, [19, 0])
+  drill.send_patrol(0, stops_at([19, 0]))
   drill.run_to_end()
   expect drill.outcome == :found and drill.scene.striped_count() == 0 and drill.scene.second == 16
 }
@@ -34,7 +35,7 @@ test "a gate swings at the next second, and there are only so many padlocks" {
 test "the film is released when the drill is over, and has her place in each second" {
   var drill = corridor("@@" + "  ".repeat(19))
   var path: List<Cell> = [drill.keeper.at]
-  drill.send_patrol(0, [19, 0])
+  drill.send_patrol(0, stops_at([19, 0]))
   while drill.released_film() is none {
     drill.advance()
     path.push(drill.keeper.at)
@@ -46,7 +47,7 @@ test "the film is released when the drill is over, and has her place in each sec
 }
 
 // Each number picks one of the things that the order could be about.
-type Order = loop_through(u8, u8, u8, u8) | post(u8) | toggle(u8) | wait
+type Order = loop_through(u8, [(u8, u8); 3]) | post(u8) | toggle(u8) | wait
 
 fn Drill.give(edit self, order: Order) {
   var open = List<Cell>()
@@ -56,8 +57,14 @@ fn Drill.give(edit self, order: Order) {
 
   gates = open.filter(cell => @zoo.ground[cell] is :gateway)
   match order {
-    :loop_through(who, a, b, c) =>
-      @send_patrol(who % @level.patrols, [a, b, c].map(n => open[Int(n) * 37 % open.size]))
+    :loop_through(who, picks) => {
+      stops = picks.map(((place, wait)) => Stop {
+        cell: open[Int(place) * 37 % open.size],
+        wait: [0, 0, 0, 1, 2, 5, 60][wait % 7],
+      })
+
+      @send_patrol(who % @level.patrols, stops)
+    }
     :post(n) => @post_lookout(@level.patrols, open[Int(n) * 37 % open.size])
     :toggle(n) => _ = @toggle_gate(gates[n % gates.size])
     :wait => {}

@@ -1,4 +1,5 @@
 import ./grid { cell_at }
+import ./helpers { stops_at }
 
 const no_gates: Layer = [false; cell_count]
 
@@ -13,9 +14,17 @@ const block = """
                                 ##
   """
 
+const fork = """
+  @@                        ##
+  ############  ##############
+  ############  ##############
+  ############  ##############
+  ############  ##############
+  """
+
 fn patrolling(zoo: Zoo, stops: [Cell]) -> Member {
   var member = Member.new(:patrol, stops[0])
-  member.patrol(zoo, stops)
+  member.patrol(zoo, stops_at(stops))
   member
 }
 
@@ -70,6 +79,25 @@ test "she goes by the old loop if a patrol's orders change out of her sight" {
   keeper = Keeper.new(0, 1, 0).moved(zoo, no_gates, [patrolling(zoo, [8, 12])], 1)
   elsewhere = patrolling(zoo, [cell_at(14, 7), cell_at(9, 7)])
   expect keeper.moved(zoo, no_gates, [elsewhere], 2).notes[0]?.at == 10
+}
+
+test "she learns a loop's waits with the loop, and follows them out of her sight" {
+  zoo = Zoo.new(block)
+  var member = Member.new(:patrol, 8)
+  member.patrol(zoo, [paths.Stop { cell: 9, wait: 3 }, paths.Stop { cell: 12, wait: 1 }])
+  var keeper = Keeper.new(0, 1, 0).moved(zoo, no_gates, [member], 1)
+  for second, expected in [9, 9, 9, 9, 10, 11, 12, 12, 11, 10, 9, 9] {
+    expect keeper.notes[0]?.at == expected
+    keeper = keeper.moved(zoo, no_gates, [Member.new(:patrol, grid.cell_count - 1)], second + 2)
+  }
+}
+
+test "she uses a patrol's wait to get out of a dead end that it's about to search" {
+  zoo = Zoo.new(fork)
+  var member = Member.new(:patrol, 0)
+  (wait, is_caught) = each((0, true), (8, false))
+  member.patrol(zoo, [paths.Stop { cell: 0, wait }, paths.Stop { cell: 12 }])
+  expect (seconds_unseen(zoo, Keeper.new(12, 1, each(0..4)), member) < 100) == is_caught
 }
 
 test "she backs away from a patrol in plain view, even toward where she last saw another" {

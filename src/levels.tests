@@ -1,5 +1,6 @@
 import ./drill { Drill }
 import ./grid { cell_at, cell_count }
+import ./helpers { stops_at }
 import ./paths
 import ./scene { Scene }
 import ./zoo { Zoo }
@@ -80,7 +81,7 @@ fn after_move(take scene: Scene, zoo: Zoo, move: Move) -> Scene {
       closed[gate] = not closed[gate]
     }
     :send(who, column, row) => match scene.team[who].role {
-      :patrol => scene.team[who].patrol(zoo, [cell_at(column, row)])
+      :patrol => scene.team[who].patrol(zoo, stops_at([cell_at(column, row)]))
       :lookout => scene.team[who].post(zoo, cell_at(column, row))
     }
   }

@@ -1,7 +1,7 @@
 // Giving orders: the cursor, who is selected, and the loop that's being drawn.
 import ./drill { Drill, look_alike }
 import ./grid { Cell, cell_count }
-import ./paths
+import ./paths { Stop }
 import ./scene { Scene }
 import ./staff { Role }
 import ./zoo { Zoo }
@@ -15,7 +15,7 @@ pub type Orders {
   pub readonly cursor: Cell,
   pub readonly selected: Size = 0,
   // The stops of the selected patrol's new loop, so far.
-  pub readonly stops: List<Cell> = [],
+  pub readonly stops: List<Stop> = [],
   // Why the last order was refused, until the player does something else.
   pub readonly refusal: Refusal? = none,
 }
@@ -23,6 +23,9 @@ pub type Orders {
 pub fn Orders.new(drill: Drill) -> Orders { Orders { cursor: drill.zoo.entrance } }
 
 pub fn Orders.selected_role(self, scene: Scene) -> Role { scene.team[@selected].role }
+
+// Returns a position in `stops`.
+pub fn Orders.stop_at_cursor(self) -> Size? { @stops.find_where(stop => stop.cell == @cursor) }
 
 pub fn Orders.move_cursor(edit self, across: Int, down: Int) {
   @refusal = none
@@ -75,18 +78,21 @@ pub fn Orders.confirm(edit self, edit drill: Drill) {
     @refusal = :not_a_path
   } else if @selected_role(drill.scene) is :lookout {
     drill.post_lookout(@selected, @cursor)
-  } else if @stops.has(@cursor) {
+  } else if @stop_at_cursor() is not none {
     // allow(slow-guard): it checks a few stops, once for each order
     drill.send_patrol(@selected, replace(edit @stops, []))
   } else {
-    @stops.push(@cursor)
+    @stops.push(Stop { cell: @cursor })
   }
 }
 
 // Returns the loop that's being drawn, as it would be with a stop at the cursor.
 pub fn Orders.draft_lap(self, zoo: Zoo) -> List<Cell> {
   var stops = copy @stops
-  if not stops.is_empty() and not zoo.is_wall(@cursor) { stops.push_unique(@cursor) }
+  if not stops.is_empty() and not zoo.is_wall(@cursor) and @stop_at_cursor() is none {
+    stops.push(Stop { cell: @cursor })
+  }
+
   paths.lap(zoo, stops)
 }
 

@@ -4,6 +4,12 @@ import ./zoo { Zoo, is_open }
 
 const all_open: Layer = [false; cell_count]
 
+pub const longest_wait = 60
+pub type Wait = Int where 0 <= it <= longest_wait
+
+// A place on a patrol's loop, and how many seconds they stay on after they reach it.
+pub data Stop { cell: Cell, wait: Wait = 0 }
+
 // Whether somebody at `from` can be on these cells in turn, a second apart.
 pub spec fn is_walk(from: Cell, cells: [Cell]) -> Bool {
   every i in 0..cells.size {
@@ -64,23 +70,33 @@ pub fn walk(zoo: Zoo, from: Cell, to: Cell) -> List<Cell> {
   cells
 }
 
-// Returns one lap of a loop through these stops, which starts after the first and ends on it.
-pub fn lap(zoo: Zoo, stops: [Cell]) -> List<Cell> {
+// Returns where somebody is in each second of walking to a stop and waiting there.
+pub fn leg(zoo: Zoo, from: Cell, stop: Stop) -> List<Cell> {
+  claim is_walk(from, result) and end_of_walk(from, result) == stop.cell
+  claim avoids_walls(zoo, result)
+
+  walk(zoo, from, stop.cell) + List.filled(stop.wait, stop.cell)
+}
+
+// Returns one lap of a loop through these stops, which starts after the wait at the first and ends
+// with it. One stop doesn't make a loop.
+pub fn lap(zoo: Zoo, stops: [Stop]) -> List<Cell> {
   claim avoids_walls(zoo, result)
   claim if stops.size > 0 {
-    is_walk(stops[0], result) and end_of_walk(stops[0], result) == stops[0]
+    is_walk(stops[0].cell, result) and end_of_walk(stops[0].cell, result) == stops[0].cell
   }
 
-  claim every stop in stops { stop == stops[0] or result.has(stop) }
+  claim every stop in stops { stop.cell == stops[0].cell or result.has(stop.cell) }
+
+  if stops.size <= 1 { return [] }
 
   var cells = List<Cell>()
   for index, stop in stops {
-    invariant if stops.size > 0 {
-      is_walk(stops[0], cells)
-        and end_of_walk(stops[0], cells) == stops[if index < stops.size { index } else { 0 }]
-    }
+    invariant is_walk(stops[0].cell, cells)
+      and end_of_walk(stops[0].cell, cells)
+        == stops[if index < stops.size { index } else { 0 }].cell
 
-    cells.append(walk(zoo, stop, stops[(index + 1) % stops.size]))
+    cells.append(leg(zoo, stop.cell, stops[(index + 1) % stops.size]))
   }
 
   cells

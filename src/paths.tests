@@ -1,4 +1,5 @@
 import ./grid { cell_at }
+import ./helpers { stops_at }
 import ./levels
 
 const ring = """
@@ -20,9 +21,9 @@ test "walls, and paths that are walled off, have no distance" {
 
 test "a lap visits each stop in turn, and ends where it began" {
   zoo = Zoo.new(ring)
-  expect lap(zoo, [0, 2]) == [1, 2, 1, 0]
+  expect lap(zoo, stops_at([0, 2])) == [1, 2, 1, 0]
 
-  around = lap(zoo, [0, 2, cell_at(2, 2), cell_at(0, 2)])
+  around = lap(zoo, stops_at([0, 2, cell_at(2, 2), cell_at(0, 2)]))
   expect around.size == 8 and Set.of(around).size == 8 and around.last() == 0
 }
 

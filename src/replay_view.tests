@@ -1,5 +1,6 @@
 import extra/tui { Frame }
 import ./drill { Drill }
+import ./helpers { stops_at }
 import ./levels { Level }
 
 fn corridor(drawing: Str) -> Drill {
@@ -13,7 +14,7 @@ fn replay_at_end(take drill: Drill) -> Replay {
 
 test "finding her with no stripes left is a clean sweep" {
   var drill = corridor("@@" + "  ".repeat(19))
-  drill.send_patrol(0, [19])
+  drill.send_patrol(0, stops_at([19]))
   replay = replay_at_end(drill)
   expect verdict(replay) == "A CLEAN SWEEP! You found her at 0:16, with nowhere left to hide."
   expect commentary(replay).starts_with("She never got through")
@@ -34,7 +35,7 @@ test "a gate that was opened again gets the blame" {
 
 test "the mark under the chart is at a bar for the second that's showing" {
   var drill = corridor("@@" + "  ".repeat(19))
-  drill.send_patrol(0, [19])
+  drill.send_patrol(0, stops_at([19]))
   var replay = replay_at_end(drill), frame = Frame.new((80, 24))
   replay.seek(14)
   draw_timeline(edit frame, replay)

@@ -1,5 +1,6 @@
 // One second of a drill as the player knows it. The keeper isn't in it.
 import ./grid { Cell, Layer, cell_count }
+import ./paths
 import ./staff { Member }
 import ./stripes
 import ./zoo { Zoo }
@@ -71,7 +72,7 @@ pub fn Scene.striped_cells(self) -> List<Cell> {
 test "the stripes flow back in behind a patrol" {
   zoo = Zoo.new("          @@" + "  ".repeat(10))
   var member = Member.new(:patrol, 5)
-  member.patrol(zoo, [15])
+  member.patrol(zoo, [paths.Stop { cell: 15 }])
 
   var scene = Scene.new(zoo, [member])
   expect scene.striped_cells() == [0, 1, 9, 10, 11, 12, 13, 14, 15]

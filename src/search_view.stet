@@ -111,7 +111,7 @@ fn order_marks(orders: Orders, zoo: Zoo, scene: Scene) -> Map<Cell, Mark> {
   board.mark_team(edit marks, scene)
   marks[chosen.at] = board.member_mark(orders.selected, chosen.role)
   for stop in orders.stops {
-    marks[stop] = Mark { glyph: '+', color: :black, background: color }
+    marks[stop.cell] = Mark { glyph: '+', color: :black, background: color }
   }
 
   marks

@@ -1,6 +1,6 @@
 // The people who search, and their orders. They carry keys, so a closed gate doesn't stop them.
 import ./grid { Cell, Layer, cell_count, is_step }
-import ./paths { avoids_walls, end_of_walk, is_walk }
+import ./paths { Stop, avoids_walls, end_of_walk, is_walk }
 import ./sight
 import ./zoo { Zoo }
 
@@ -18,6 +18,7 @@ pub type Member {
   pub readonly role: Role,
   pub readonly at: Cell,
   // Where they'll be in each of the coming seconds, until they reach their post or finish a lap.
+  // A wait or a climb is the same cell over again.
   pub readonly ahead: List<Cell> = [],
   // The loop that they walk after that, over and over.
   pub readonly lap: List<Cell> = [],
@@ -41,14 +42,14 @@ pub spec fn keeps_to_paths(member: Member, zoo: Zoo) -> Bool {
 pub fn Member.new(role: Role, at: Cell) -> Member { Member { role, at } }
 
 // Has them walk to the first stop, and then around all of the stops for good.
-pub fn Member.patrol(edit self, zoo: Zoo, stops: [Cell]) {
+pub fn Member.patrol(edit self, zoo: Zoo, stops: [Stop]) {
   require not stops.is_empty()
 
-  claim end_of_walk(@at, @ahead) == stops[0]
-  claim every stop in stops { stop == stops[0] or @lap.has(stop) }
+  claim end_of_walk(@at, @ahead) == stops[0].cell
+  claim every stop in stops { stop.cell == stops[0].cell or @lap.has(stop.cell) }
   claim avoids_walls(zoo, @ahead) and avoids_walls(zoo, @lap)
 
-  @ahead = paths.walk(zoo, @at, stops[0])
+  @ahead = paths.leg(zoo, @at, stops[0])
   @lap = paths.lap(zoo, stops)
 }
 

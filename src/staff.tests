@@ -1,3 +1,5 @@
+import ./helpers { stops_at }
+
 fn corridor() -> Zoo { Zoo.new("@@" + "  ".repeat(19)) }
 
 fn track(edit member: Member, seconds: Int) -> List<Cell> {
@@ -17,16 +19,68 @@ test "somebody with no orders stays put" {
 
 test "a patrol walks to its loop, and then keeps going around" {
   var member = Member.new(:patrol, 0)
-  member.patrol(corridor(), [2, 4])
+  member.patrol(corridor(), stops_at([2, 4]))
   expect track(edit member, 11) == [1, 2, 3, 4, 3, 2, 3, 4, 3, 2, 3]
 }
 
 test "new orders start from wherever the patrol has got to" {
   var member = Member.new(:patrol, 0)
-  member.patrol(corridor(), [0, 9])
+  member.patrol(corridor(), stops_at([0, 9]))
   _ = track(edit member, 3)
-  member.patrol(corridor(), [1])
+  member.patrol(corridor(), stops_at([1]))
   expect track(edit member, 4) == [2, 1, 1, 1]
+}
+
+test "a patrol waits at a stop on every lap, but not when it's only passing over it" {
+  var member = Member.new(:patrol, 0)
+  member.patrol(corridor(), [Stop { cell: 2, wait: 2 }, Stop { cell: 4 }, Stop { cell: 0 }])
+  expect track(edit member, 15) == [1, 2, 2, 2, 3, 4, 3, 2, 1, 0, 1, 2, 2, 2, 3]
+}
+
+test "a patrol that's sent off while on its first stop has reached it in that second" {
+  var member = Member.new(:patrol, 0)
+  member.patrol(corridor(), [Stop { cell: 0, wait: 2 }, Stop { cell: 2 }])
+  expect track(edit member, 9) == [0, 0, 1, 2, 1, 0, 0, 0, 1]
+}
+
+test "a waiting patrol sees as usual, and a new order ends the wait" {
+  var member = Member.new(:patrol, 0)
+  member.patrol(corridor(), [Stop { cell: 1, wait: 60 }, Stop { cell: 9 }])
+  expect track(edit member, 3) == [1, 1, 1]
+  expect member.sees(corridor(), 4) and not member.sees(corridor(), 5)
+
+  member.patrol(corridor(), stops_at([1, 3]))
+  expect track(edit member, 2) == [2, 3]
+}
+
+// A plain model, from the owner's words: it heads for each stop in turn, and leaves it once the
+// second of its arrival and its wait have gone by.
+test "a patrol keeps to the timetable of any loop" (
+  start: u8,
+  picks: [(u8, paths.Wait); 4],
+  n: u8,
+) {
+  var stops = List<Stop>()
+  for (place, wait) in picks[..=n % 4] {
+    if not stops.any(stop => stop.cell == place % 20) {
+      stops.push(Stop { cell: place % 20, wait })
+    }
+  }
+
+  var at = Int(start % 20), next = 0
+  var reached: Int? = if at == stops[0].cell { 0 } else { none }
+  var member = Member.new(:patrol, at)
+  member.patrol(corridor(), stops)
+  for second in 1..=600 {
+    if reached is some(arrival) and second > arrival + stops[next].wait {
+      (next, reached) = ((next + 1) % stops.size, none)
+    }
+
+    at += (stops[next].cell - at).sign()
+    if reached is none and at == stops[next].cell { reached = second }
+    member.advance()
+    expect member.at == at
+  }
 }
 
 test "a lookout sees little until three seconds after reaching the post" {

@@ -2,6 +2,7 @@
 import extra/tui
 import ./board
 import ./grid { Cell, cell_at }
+import ./helpers { stops_at }
 import ./levels
 import ./replay { Replay }
 import ./scene { Scene }
@@ -161,7 +162,7 @@ test "Enter adds stops, and sends the patrol off when it's pressed on one again"
 test "Backspace takes back a stop, and Esc or choosing somebody else drops the loop" {
   var player = Player()
   player.press("k\rk\r\x7f")
-  expect player.search().orders.stops == [cell_at(14, 14)]
+  expect player.search().orders.stops == stops_at([cell_at(14, 14)])
   player.press(each("\x1b", "2", "\t"))
   expect player.search().orders.stops.is_empty()
 }
@@ -169,7 +170,7 @@ test "Backspace takes back a stop, and Esc or choosing somebody else drops the l
 test "Backspace works on a terminal that sends it as Ctrl-H" {
   var player = Player()
   player.press("k\rk\r\x08")
-  expect player.search().orders.stops == [cell_at(14, 14)]
+  expect player.search().orders.stops == stops_at([cell_at(14, 14)])
 }
 
 // What different terminals send for Backspace, Enter, Up, Shift-Up, Home and End.
