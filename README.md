@@ -19,6 +19,7 @@ not. You win when any of your staff sees her.
 | Arrows or `h` `j` `k` `l` | Move the cursor. With Shift, it runs to the next corner, side path or gate. |
 | `1` to `4`, or Tab | Choose a patrol or a lookout. |
 | Enter | Post the lookout here, or add a stop to the patrol's loop. Enter again on any stop sends the patrol off. |
+| `+` or `=`, `-` | Add or take off a second of waiting, up to 60, at the stop under the cursor. A stop with a wait is a `W`. |
 | Backspace, Esc | Take back a stop, or drop the loop that you're drawing. |
 | `g` | Close or open the gate here. Anywhere else, jump to the nearest gate. |
 | Space, `.`, `f` | Run or pause, run one second, or switch to fast. |
@@ -33,10 +34,11 @@ not. You win when any of your staff sees her.
 
 - Everybody moves one cell a second. A patrol sees 3 cells in every direction. A lookout sees 6, but
   only 1 until they've reached their post and spent 3 seconds climbing a ladder.
+- A patrol waits at a stop on every lap, and sees as usual while it does.
 - Hedges and pens block the view. Ponds and gates don't.
 - Each closed gate takes one of your padlocks. Staff have keys, and she doesn't.
-- She hears the gates, and plans around the staff that she has spotted. New orders that are given
-  out of her sight can catch her out.
+- She hears the gates, and plans around the staff that she has spotted, waits and all. New orders
+  that are given out of her sight can catch her out.
 
 ## What's proved
 - **The stripes.** Until she's found, she's on a striped cell. She's found exactly when her cell is

@@ -40,6 +40,10 @@ table role_letter(role: Role) -> Char {
   :lookout => 'L'
 }
 
+pub fn styled_mark(glyph: Char, style: Style) -> Mark {
+  Mark { glyph, color: style.color, background: style.background }
+}
+
 pub fn member_mark(index: Size, role: Role) -> Mark {
   Mark {
     glyph: role_letter(role),

@@ -9,6 +9,8 @@ import ./zoo { Zoo }
 pub table Refusal | message: Str {
   not_a_path      | "Nobody can stand there. Move the cursor onto a path."
   no_padlock      | "Every padlock is in use. Open another gate first."
+  not_a_stop      | "Only a stop can have a wait. Move onto one in the loop that you're drawing."
+  not_a_patrol    | "A lookout has no stops to wait at. Choose a patrol, and draw a loop."
 }
 
 pub type Orders {
@@ -68,6 +70,26 @@ pub fn Orders.cancel(edit self) {
 pub fn Orders.undo_stop(edit self) {
   @refusal = none
   _ = @stops.pop()
+}
+
+// Lengthens or shortens the wait at the stop under the cursor, as far as its limits.
+pub fn Orders.change_wait(edit self, scene: Scene, seconds: Int) {
+  claim @cursor == old @cursor and @selected == old @selected and @stops.size == old @stops.size
+  claim (@refusal is none) == @stops.any(stop => stop.cell == @cursor)
+  claim every i, before in old @stops {
+    if i == (old self).stop_at_cursor() {
+      @stops[i].cell == before.cell and @stops[i].wait == min(max(before.wait + seconds, 0), 60)
+    } else {
+      @stops[i] == before
+    }
+  }
+
+  if @stop_at_cursor() is some(index) {
+    @refusal = none
+    @stops[index].wait = (@stops[index].wait + seconds).clamp(0, paths.longest_wait)
+  } else {
+    @refusal = if @selected_role(scene) is :lookout { :not_a_patrol } else { :not_a_stop }
+  }
 }
 
 // Posts the selected lookout at the cursor, or adds a stop to the selected patrol's loop. Choosing

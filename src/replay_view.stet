@@ -84,10 +84,6 @@ fn draw_timeline(edit frame: Frame, replay: Replay) {
   timeline.point_at(edit frame, length, replay.second, "^", page.bold)
 }
 
-fn styled_mark(glyph: Char, style: Style) -> Mark {
-  Mark { glyph, color: style.color, background: style.background }
-}
-
 fn path_marks(replay: Replay) -> Map<Cell, Mark> {
   var marks = Map<Cell, Mark>()
   for second in 0..replay.second {
@@ -100,13 +96,13 @@ fn path_marks(replay: Replay) -> Map<Cell, Mark> {
 
   for slip in replay.slips {
     if slip.second < replay.second {
-      marks[replay.film[slip.second].keeper_at] = styled_mark('!', slip_style)
+      marks[replay.film[slip.second].keeper_at] = board.styled_mark('!', slip_style)
     }
   }
 
   now = replay.film[replay.second]
   board.mark_team(edit marks, now.scene)
-  marks[now.keeper_at] = styled_mark('Z', zebra_style)
+  marks[now.keeper_at] = board.styled_mark('Z', zebra_style)
   marks
 }
 

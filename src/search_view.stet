@@ -19,7 +19,10 @@ table Direction | arrow: Key | letter: Char | capital: Char | columns: Int | row
   right         | :right     | 'l'          | 'L'           | 1            | 0
 }
 
+const stop_style = Style { color: :black, background: board.role_color(:patrol) }
+
 const legend = [
+  ("W ", stop_style, "stop with a wait"),
   ("//", board.striped_style, "she could be here"),
   ("//", board.leak_style, "just leaked back"),
   ("· ", board.watched_style, "watched"),
@@ -59,6 +62,8 @@ fn handle_order_keys(edit orders: Orders, edit drill: Drill) {
   if ui.is_pressed(:backspace) or ui.is_pressed(:char('h'), mods: :ctrl) { orders.undo_stop() }
   if ui.is_pressed(:escape) { orders.cancel() }
   if ui.is_pressed(:char('g')) { orders.use_gate(edit drill) }
+  if ui.is_pressed(:char('+')) or ui.is_pressed(:char('=')) { orders.change_wait(drill.scene, 1) }
+  if ui.is_pressed(:char('-')) { orders.change_wait(drill.scene, -1) }
 }
 
 // Its helpers are handed parts of the drill, and never the whole, which has the keeper in it.
@@ -87,6 +92,7 @@ fn draw(edit frame: Frame, search: Search) {
     ("Arrows", "move (Shift: run)"),
     ("1-{drill.scene.team.size}", "choose staff"),
     ("Enter", "stop or post"),
+    ("+ -", "wait"),
     ("g", "gate"),
   ])
   page.draw_keys(edit frame, 1, [
@@ -111,7 +117,7 @@ fn order_marks(orders: Orders, zoo: Zoo, scene: Scene) -> Map<Cell, Mark> {
   board.mark_team(edit marks, scene)
   marks[chosen.at] = board.member_mark(orders.selected, chosen.role)
   for stop in orders.stops {
-    marks[stop.cell] = Mark { glyph: '+', color: :black, background: color }
+    marks[stop.cell] = board.styled_mark(if stop.wait > 0 { 'W' } else { '+' }, stop_style)
   }
 
   marks
@@ -119,6 +125,7 @@ fn order_marks(orders: Orders, zoo: Zoo, scene: Scene) -> Map<Cell, Mark> {
 
 fn activity(member: Member) -> Str {
   match member.role {
+    :patrol if member.is_waiting() => "waiting"
     :patrol if not member.lap.is_empty() => "on a loop"
     :patrol => if member.ahead.is_empty() { "standing" } else { "on the way" }
     :lookout if member.ahead.is_empty() => "on watch"
@@ -135,6 +142,9 @@ fn draw_team(edit frame: Frame, orders: Orders, scene: Scene, spare_padlocks: In
 
   row = page.team_top + scene.team.size + 1
   frame.put(panel_left, row, "Spare padlocks: {spare_padlocks}", plain)
+  if orders.stop_at_cursor() is some(index) {
+    frame.put(panel_left, row + 1, "Wait here: {orders.stops[index].wait} s", page.bold)
+  }
 }
 
 fn hint(orders: Orders, scene: Scene) -> List<Text> {
@@ -146,7 +156,7 @@ fn hint(orders: Orders, scene: Scene) -> List<Text> {
   } else {
     [
       "Patrol {number}: Enter adds a stop. Enter again on any stop sends the patrol off.",
-      "Backspace takes back a stop, and Esc drops the loop.",
+      "+ and - set a stop's wait. Backspace takes back a stop, and Esc drops the loop.",
     ]
   }
 }

@@ -84,6 +84,9 @@ pub fn Member.advance(edit self) {
   if not @ahead.is_empty() { @at = @ahead.remove(0) }
 }
 
+// Whether their orders have them spend the next second where they are.
+pub fn Member.is_waiting(self) -> Bool { (@ahead.first() else @lap.first()) == @at }
+
 pub fn Member.sight(self) -> Int {
   if @role is :lookout and not @ahead.is_empty() { sight_carrying_ladder } else { @role.best_sight }
 }

@@ -226,9 +226,81 @@ test "g jumps to the nearest gate, and then closes it while there are padlocks" 
   expect player.sees("Spare padlocks: 0") and player.sees("Every padlock is in use")
 }
 
+// Runs the drill, and returns the first patrol's row in each second, with a w if it's "waiting".
+fn Player.rows_walked(edit self, seconds: Int) -> Text {
+  var rows = List<Text>()
+  for _ in 0..=seconds {
+    at = @search().drill.scene.team[0].at
+    expect grid.column_of(at) == 14
+    rows.push("{grid.row_of(at)}{if @sees("P1 waiting") { "w" } else { "" }}")
+    @press(".")
+  }
+
+  rows.join(" ")
+}
+
+test "a patrol waits at a stop on each lap, and not as it passes over on the way back" {
+  var player = Player()
+  player.press("kk\r+=kk\rjjjj\r\r")
+  expect player.rows_walked(15) == "15 14 13w 13w 13 12 11 12 13 14 15 14 13w 13w 13 12"
+}
+
+test "a patrol that's sent off from its first stop starts to wait at once" {
+  var player = Player()
+  player.press("\r++kk\r\r")
+  expect player.rows_walked(9) == "15w 15w 15 14 13 14 15w 15w 15 14"
+}
+
+test "a patrol with one stop stands there once its wait is over" {
+  var player = Player()
+  player.press("k\r++\r")
+  expect player.rows_walked(5) == "15 14w 14w 14 14 14" and player.sees("P1 standing")
+}
+
+test "a wait stays within 0 to 60, and is dropped with its stop" {
+  var player = Player()
+  player.press("k\r" + "+".repeat(61))
+  expect player.sees("Wait here: 60 s")
+  player.press("-")
+  expect player.sees("Wait here: 59 s")
+  player.press("\x7f\r")
+  expect player.sees("Wait here: 0 s")
+  player.press("-")
+  expect player.sees("Wait here: 0 s") and player.search().orders.refusal is none
+}
+
+test "off a stop, or for a lookout, the keys for a wait change nothing and say why" {
+  (keys, why) = each(
+    ("", "Only a stop can have a wait"),
+    ("k\r++k", "Only a stop can have a wait"),
+    ("k\r++k\r\r", "Only a stop can have a wait"),
+    ("k\r3", "A lookout has no stops"),
+  )
+  var player = Player()
+  player.press(keys)
+  before = player.search()
+  player.press(each("+", "=", "-"))
+  expect player.sees(why) and not player.sees("Wait here")
+  expect player.search().orders.stops == before.orders.stops
+  expect player.search().drill == before.drill
+}
+
+test "a stop with a wait is a W, even on stripes or a gate, and the cursor shows its length" {
+  var player = Player()
+  player.press_at([(8, 8), (14, 2)], "\r+++")
+  player.press_at([(4, 4)], "\r")
+  player.press_at([(14, 2)], "-")
+  expect player.cells_with(0, ['W']) == [cell_at(14, 2), cell_at(8, 8)]
+  expect player.cells_with(0, ['+']) == [cell_at(4, 4)]
+  expect player.sees("Wait here: 2 s") and player.count_matches_stripes()
+  player.press_at([(8, 8)], "")
+  expect player.sees("Wait here: 3 s")
+}
+
 // These give orders and run the clock, and don't call the drill off.
 const drill_keys = [
   "h", "j", "k", "l", "K", "H", "L", "J", "\r", "\r\r", "\t", "g", "gg", "\x7f", ".", ".....",
+  "\r+++", "-",
 ]
 
 test "whatever is pressed, the count is the number of striped cells on the screen" (
@@ -239,7 +311,7 @@ test "whatever is pressed, the count is the number of striped cells on the scree
   set_time_limit(120s)
   keys = [
     "h", "j", "k", "l", "K", "H", "L", "\r", "\r\r", "\t", "g", "gg", "\x7f", ".", ".....", "X",
-    "m",
+    "m", "\r+++", "-",
   ]
   var player = Player(seed, level % levels.all.size)
   for choice in choices {
@@ -550,6 +622,13 @@ test "nothing runs off the page as orders are given and refused, or when it's ca
   }
 
   expect player.sees("You called it off")
+}
+
+test "nothing runs off the page as a wait is set or refused" {
+  var player = Player(level: each(0..levels.all.size), size: large_terminal)
+  for keys in ["+", "\r", "+".repeat(60), "\r", "\t\t\t+", "3+"] {
+    player.press_and_check_margins(keys)
+  }
 }
 
 test "when the clock runs out, the replay has the whole time, and nothing runs off the page" {
