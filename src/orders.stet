@@ -108,6 +108,12 @@ pub fn Orders.confirm(edit self, edit drill: Drill) {
   }
 }
 
+// Returns the scene as it would be if any half-drawn loop were sent off now.
+pub fn Orders.if_sent_off(self, zoo: Zoo, take scene: Scene) -> Scene {
+  if not @stops.is_empty() { scene.team[@selected].patrol(zoo, @stops) }
+  scene
+}
+
 // Returns the loop that's being drawn, as it would be with a stop at the cursor.
 pub fn Orders.draft_lap(self, zoo: Zoo) -> List<Cell> {
   var stops = copy @stops

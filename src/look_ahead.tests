@@ -1,0 +1,48 @@
+import ./levels { Level }
+
+fn corridor(cells: Size, seconds: Size = 600) -> Drill {
+  drawing = "@@" + "  ".repeat(cells - 1)
+  Drill.new(Level { name: "Test", patrols: 1, lookouts: 0, padlocks: 1, seconds, drawing }, 0)
+}
+
+// Returns orders with a loop half drawn through these cells of a corridor, and the cursor at `to`.
+fn half_drawn(edit drill: Drill, stops: [Int], to: Int) -> Orders {
+  var orders = Orders.new(drill)
+  for stop in stops {
+    orders.move_cursor(stop - orders.cursor, 0)
+    orders.confirm(edit drill)
+  }
+
+  orders.move_cursor(to - orders.cursor, 0)
+  orders
+}
+
+fn LookAhead.counts(self) -> List<Size> { @scenes.map(scene => scene.striped_count()) }
+
+test "it goes 120 seconds on from the present, or to the end of the clock" {
+  (now, end) = each((0, 120), (9, 129), (10, 130), (11, 130), (129, 130))
+  var drill = corridor(20, seconds: 130)
+  for _ in 0..now { drill.advance() }
+  look = LookAhead.of(drill, Orders.new(drill))
+  expect look.scenes.map(scene => scene.second) == List.filled_by(end - now + 1, i => now + i)
+}
+
+test "it ends at the first second with no stripes" {
+  var drill = corridor(8)
+  orders = half_drawn(edit drill, [7, 0], to: 0)
+  look = LookAhead.of(drill, orders)
+  expect look.counts() == [4, 3, 2, 1, 0] and look.cleanest() == 4
+}
+
+test "a half-drawn loop counts, with no stop at the cursor" {
+  var drill = corridor(8)
+  orders = half_drawn(edit drill, [0, 2], to: 7)
+  expect LookAhead.of(drill, orders).counts()[..7] == [4, 3, 2, 3, 4, 3, 2]
+}
+
+test "the cleanest second is the earliest of equals, and may be the present" {
+  var drill = corridor(8)
+  expect LookAhead.of(drill, Orders.new(drill)).cleanest() == 0
+  orders = half_drawn(edit drill, [0, 2], to: 2)
+  expect LookAhead.of(drill, orders).cleanest() == 2
+}
