@@ -53,6 +53,12 @@ pub fn member_mark(index: Size, role: Role) -> Mark {
   }
 }
 
+pub fn mark_route(edit marks: Map<Cell, Mark>, zoo: Zoo, route: [Cell], role: Role) {
+  for cell in route {
+    if zoo.ground[cell] is :path { marks[cell] = Mark { glyph: '•', color: role_color(role) } }
+  }
+}
+
 pub fn mark_team(edit marks: Map<Cell, Mark>, scene: Scene) {
   for index, member in scene.team { marks[member.at] = member_mark(index, member.role) }
 }

@@ -5,7 +5,7 @@ import extra/tui { Frame, Style }
 import ./board
 import ./grid
 import ./scene { Scene }
-import ./staff { Role }
+import ./staff { Member, Role }
 
 pub const columns = 80
 pub const rows = 24
@@ -42,6 +42,16 @@ pub fn draw_title(edit frame: Frame, subtitle: Str, status: Str) {
 pub fn draw_count(edit frame: Frame, scene: Scene) {
   frame.put(panel_left, board_top + 1, "Striped cells: ", plain)
   frame.append("{scene.striped_count()}", bold)
+}
+
+pub fn activity(member: Member) -> Str {
+  match member.role {
+    :patrol if member.is_waiting() => "waiting"
+    :patrol if not member.lap.is_empty() => "on a loop"
+    :patrol => if member.ahead.is_empty() { "standing" } else { "on the way" }
+    :lookout if member.ahead.is_empty() => "on watch"
+    :lookout => if member.ahead.last() == member.at { "climbing" } else { "on the way" }
+  }
 }
 
 // Draws one line of the panel's list of staff.

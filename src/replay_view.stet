@@ -8,8 +8,6 @@ import ./page
 import ./replay { Replay }
 import ./timeline
 
-const beat = 120ms
-const stride = 10
 const fresh_trail_seconds = 12
 
 const zebra_color: Color = :numbered(201)
@@ -27,19 +25,11 @@ const legend = [
 ]
 
 pub fn show(edit replay: Replay) {
-  for (arrow, letter, capital, sign) in [(tui.Key.left, 'h', 'H', -1), (:right, 'l', 'L', 1)] {
-    if ui.is_pressed(arrow) or ui.is_pressed(:char(letter)) { replay.seek(replay.second + sign) }
-    if ui.is_pressed(arrow, mods: :shift) or ui.is_pressed(:char(capital)) {
-      replay.seek(replay.second + sign * stride)
-    }
-  }
-
-  if ui.is_pressed(:home) { replay.seek(0) }
-  if ui.is_pressed(:end) { replay.seek(replay.last_second()) }
+  if timeline.sought(replay.second, replay.last_second()) is some(second) { replay.seek(second) }
   if ui.is_pressed(:char('m')) { replay.seek_worst_slip() }
   if ui.is_pressed(:char('n')) { replay.seek_next_slip() }
   if ui.is_pressed(:char(' ')) { replay.toggle_play() }
-  if replay.is_playing and ui.every("replay", beat) { replay.advance() }
+  if replay.is_playing and ui.every("replay", timeline.beat) { replay.advance() }
 
   page.show((edit frame) => draw(edit frame, replay))
 }

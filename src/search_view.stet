@@ -8,7 +8,6 @@ import ./orders { Orders }
 import ./page { panel_left, plain }
 import ./scene { Scene }
 import ./search { Search }
-import ./staff { Member }
 import ./timeline
 import ./zoo { Zoo }
 
@@ -108,12 +107,8 @@ fn draw(edit frame: Frame, search: Search) {
 fn order_marks(orders: Orders, zoo: Zoo, scene: Scene) -> Map<Cell, Mark> {
   var marks = Map<Cell, Mark>()
   chosen = scene.team[orders.selected]
-  color = board.role_color(chosen.role)
   route = if orders.stops.is_empty() { chosen.ahead + chosen.lap } else { orders.draft_lap(zoo) }
-  for cell in route {
-    if zoo.ground[cell] is :path { marks[cell] = Mark { glyph: '•', color } }
-  }
-
+  board.mark_route(edit marks, zoo, route, chosen.role)
   board.mark_team(edit marks, scene)
   marks[chosen.at] = board.member_mark(orders.selected, chosen.role)
   for stop in orders.stops {
@@ -123,20 +118,13 @@ fn order_marks(orders: Orders, zoo: Zoo, scene: Scene) -> Map<Cell, Mark> {
   marks
 }
 
-fn activity(member: Member) -> Str {
-  match member.role {
-    :patrol if member.is_waiting() => "waiting"
-    :patrol if not member.lap.is_empty() => "on a loop"
-    :patrol => if member.ahead.is_empty() { "standing" } else { "on the way" }
-    :lookout if member.ahead.is_empty() => "on watch"
-    :lookout => if member.ahead.last() == member.at { "climbing" } else { "on the way" }
-  }
-}
-
 fn draw_team(edit frame: Frame, orders: Orders, scene: Scene, spare_padlocks: Int) {
   for index, member in scene.team {
     is_selected = index == orders.selected
-    page.draw_member(edit frame, index, member.role, activity(member), Style { bold: is_selected })
+    page.draw_member(edit frame, index, member.role, page.activity(member), Style {
+      bold: is_selected,
+    })
+
     if is_selected { frame.append(" <", page.bold) }
   }
 

@@ -1,4 +1,5 @@
-// A chart below the zoo of how the count has shrunk and grown.
+// A chart below the zoo of how the count has shrunk and grown, and the keys that seek along it.
+import extra/term_ui as ui
 import extra/tui { Frame, Style }
 import ./board
 import ./grid
@@ -7,6 +8,22 @@ import ./page
 const top = page.board_top + grid.rows
 const last_column = board.width - 1
 const bars = ["_", "▁", "▂", "▃", "▄", "▅", "▆", "▇"]
+const stride = 10
+
+// How long one second takes to play.
+pub const beat = 120ms
+
+// Returns the second that a key has asked for, which may be before 0 or after `length`.
+pub fn sought(now: Size, length: Size) -> Int? {
+  for (arrow, letter, capital, sign) in [(tui.Key.left, 'h', 'H', -1), (:right, 'l', 'L', 1)] {
+    if ui.is_pressed(arrow) or ui.is_pressed(:char(letter)) { return now + sign }
+    if ui.is_pressed(arrow, mods: :shift) or ui.is_pressed(:char(capital)) {
+      return now + sign * stride
+    }
+  }
+
+  if ui.is_pressed(:home) { 0 } else if ui.is_pressed(:end) { length } else { none }
+}
 
 // Returns the second that each bar stands for, in a drill of `length` seconds, as far as `now`.
 pub fn seconds(length: Size, now: Size) -> List<Size> {
