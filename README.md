@@ -23,7 +23,16 @@ not. You win when any of your staff sees her.
 | Backspace, Esc | Take back a stop, or drop the loop that you're drawing. |
 | `g` | Close or open the gate here. Anywhere else, jump to the nearest gate. |
 | Space, `.`, `f` | Run or pause, run one second, or switch to fast. |
+| `p` | Pause, and look ahead. |
 | `X`, `q` | Call off the drill and see the replay, or quit. |
+
+The look ahead shows up to two minutes of what will happen if you give no further order and she stays
+hidden, and says whether the zoo comes clean. A half-drawn loop counts, as if you had sent it off.
+
+| Key | In the look ahead |
+|-|-|
+| Space, Left, Right, Home, End | Play and seek, as in the replay. |
+| `p` or Esc, `q` | Go back to the drill as you left it, or quit. |
 
 | Key | In the replay |
 |-|-|

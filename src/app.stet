@@ -1,9 +1,14 @@
 // Which screen the player is on, and how one leads to the next.
 import ./levels
+import ./look_ahead { LookAhead }
 import ./replay { Replay }
 import ./search { Search }
 
-pub type Screen = choosing_zoo | searching(Search) | replaying(Replay)
+pub type Screen =
+  | choosing_zoo
+  | searching(Search)
+  | looking_ahead(Search, LookAhead)  // The search is only kept to go back to.
+  | replaying(Replay)
 
 pub type App {
   pub screen: Screen = :choosing_zoo,
@@ -18,6 +23,29 @@ pub fn App.new(seed: Int) -> App { App { seed } }
 pub fn App.start_drill(edit self) {
   @screen = :searching(Search.new(levels.all[@level], @seed))
   @seed = @seed +% 1
+}
+
+pub fn App.open_look_ahead(edit self) {
+  // It pauses the clock, and changes nothing else in the search.
+  claim if old @screen is :searching(before) {
+    @screen is :looking_ahead(kept, look)
+      and look == LookAhead.of(before.drill, before.orders)
+      and kept.is_paused
+      and kept.drill == before.drill
+      and kept.orders == before.orders
+      and kept.is_fast == before.is_fast
+  }
+
+  if edit @screen is :searching(search) {
+    search.pause()
+    @screen = :looking_ahead(search, LookAhead.of(search.drill, search.orders))
+  }
+}
+
+pub fn App.close_look_ahead(edit self) {
+  claim if old @screen is :looking_ahead(kept, _) { @screen == :searching(kept) }
+
+  if @screen is :looking_ahead(search, _) { @screen = :searching(search) }
 }
 
 pub fn App.replay_if_over(edit self) {

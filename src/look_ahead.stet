@@ -11,8 +11,19 @@ const longest_look = 120
 // each key.
 pub type Scenes = List<Frozen<Scene>>
 
-pub type LookAhead { pub readonly title: Text, pub readonly zoo: Zoo, pub readonly scenes: Scenes }
-  claim @scenes.size > 0
+pub type LookAhead {
+  pub readonly title: Text,
+  pub readonly zoo: Zoo,
+  pub readonly scenes: Scenes,
+  // How many seconds ahead the page is, which is a position in `scenes`.
+  pub readonly showing: Size = 0,
+  pub readonly is_playing: Bool = false,
+}
+  claim @showing < @scenes.size and not (@is_playing and @showing == @scenes.size - 1)
+  // Watching it changes only the second that's showing, and whether it's playing.
+  claim every method {
+    self == LookAhead { ..old self, showing: @showing, is_playing: @is_playing }
+  }
 
 spec fn stripes_in(scene: Scene) -> Int { scene.striped.count_of(true) }
 
@@ -53,4 +64,24 @@ pub fn LookAhead.cleanest(self) -> Size {
   }
 
   @scenes.find_min_by(scene => scene.striped_count()) else panic("it has the present")
+}
+
+// Stops this many seconds ahead, or at the nearer end.
+pub fn LookAhead.seek(edit self, ahead: Int) {
+  @showing = ahead.clamp(0, @length())
+  @is_playing = false
+}
+
+// At the end, playing starts again from the present.
+pub fn LookAhead.toggle_play(edit self) {
+  if @showing == @length() { @showing = 0 }
+  @is_playing = not @is_playing and @showing < @length()
+}
+
+pub fn LookAhead.advance(edit self) {
+  require @showing < @length()
+
+  next = @showing + 1
+  if next == @length() { @is_playing = false }
+  @showing = next
 }

@@ -15,6 +15,7 @@ pub fn Search.new(level: Level, seed: Int) -> Search {
   Search { drill, orders: Orders.new(drill) }
 }
 
+pub fn Search.pause(edit self) { @is_paused = true }
 pub fn Search.toggle_pause(edit self) { @is_paused = not @is_paused }
 pub fn Search.toggle_speed(edit self) { @is_fast = not @is_fast }
 
@@ -27,6 +28,6 @@ pub fn Search.advance(edit self) { @drill.advance() }
 
 // Runs one second, and leaves the clock stopped.
 pub fn Search.step(edit self) {
-  @is_paused = true
+  @pause()
   @advance()
 }

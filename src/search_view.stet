@@ -98,6 +98,7 @@ fn draw(edit frame: Frame, search: Search) {
     ("Space", "run/pause"),
     (".", "step"),
     ("f", "fast"),
+    ("p", "look ahead"),
     ("X", "call it off"),
     ("q", "quit"),
   ])

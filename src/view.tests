@@ -4,6 +4,7 @@ import ./board
 import ./grid { Cell, cell_at }
 import ./helpers { stops_at }
 import ./levels
+import ./look_ahead { LookAhead }
 import ./replay { Replay }
 import ./scene { Scene }
 import ./search { Search }
@@ -53,6 +54,11 @@ fn Player.replay(self) -> Replay {
   current
 }
 
+fn Player.look_ahead(self) -> LookAhead {
+  :looking_ahead(_, current) = @app.screen else panic("there's no look ahead")
+  current
+}
+
 fn Player.sees(self, text: Str) -> Bool { @screen.contains(text) }
 
 // Reads the count and the stripes off the screen, as a player would.
@@ -84,6 +90,7 @@ fn Player.cells_with(self, half: Int, chars: [Char]) -> List<Cell> {
 fn Player.stripes_are_in_place(self) -> Bool {
   scene: Scene = match @app.screen {
     :searching(search) => search.drill.scene
+    :looking_ahead(_, look) => look.scenes[look.showing]
     :replaying(replay) => replay.film[replay.second].scene
     :choosing_zoo => panic("there's no map")
   }
@@ -650,4 +657,142 @@ test "the request for a larger terminal is whole on a narrow one" {
   player = Player(size: (30, 10))
   expect player.screen.words().list().join(" ")
     == "Please make the terminal at least 80 by 24, or press q to quit."
+}
+
+const home = "\x1b[H"
+const end = "\x1b[F"
+
+fn Player.glyphs_at(self, column: Int, row: Int) -> List<Char> {
+  copy @screen.lines()[page.board_top + row].char_list()[column * 2..column * 2 + 2]
+}
+
+// Shuts in the pond, sends the second patrol up the right, and draws the first one's loop up the
+// left with this wait at the top. Enter would send it off.
+fn drawing_sweep(wait: Size, seed: Int = 0) -> Player {
+  var player = Player(seed)
+  player.press_at([(8, 8), (14, 5), (20, 8)], "g")
+  player.press("2")
+  player.press_at([(26, 11), (21, 8), (26, 5), (14, 2), (19, 8), (19, 8)], "\r")
+  player.press("1")
+  player.press_at([(2, 12), (2, 4), (14, 2)], "\r")
+  player.press("+".repeat(wait))
+  player.press_at([(9, 8)], "\r")
+  player
+}
+
+test "p looks ahead from the present second, and a gate that's about to swing counts" {
+  var player = Player()
+  player.press("p")
+  expect player.sees("Look ahead 0:00 of 2:00") and player.sees("Striped cells: 99")
+  expect player.sees("Not clean by 2:00. Fewest stripes: 99 at 0:00")
+
+  player.press("p")
+  player.press_at([(8, 8)], "gp")
+  expect player.glyphs_at(8, 8) == ['[', board.stripe]
+  player.press("l")
+  expect player.glyphs_at(8, 8) == ['X', 'X'] and player.sees("Look ahead 0:01 of")
+  expect player.sees("Not clean by 2:00. Fewest stripes: 98 at 0:01")
+}
+
+test "the look ahead has the drill's clock times, and seeks as the replay does" {
+  set_time_limit(120s)
+  var player = Player()
+  player.press(".".repeat(420) + "p")
+  expect player.sees("Not clean by 8:00. Fewest stripes: 99 at 7:00")
+  for (keys, time) in [
+    ("h", "7:00"),
+    ("\x1b[Cl", "7:02"),
+    ("\x1b[1;2CL", "7:22"),
+    ("\x1b[Dh", "7:20"),
+    ("\x1b[1;2D", "7:10"),
+    ("HH", "7:00"),
+    (end, "8:00"),
+    ("lL", "8:00"),
+    (home, "7:00"),
+  ] {
+    player.press(keys)
+    expect player.sees("Look ahead {time} of 8:00")
+  }
+}
+
+test "p stops the drill's clock, and Space plays the look ahead instead" {
+  var player = Player()
+  player.press("f ")
+  player.wait(1s)
+  player.press("p")
+  player.wait(1s)
+  expect player.sees("Look ahead 0:10 of 2:10")
+
+  player.press(" ")
+  player.wait(1200ms)
+  player.press(" ")
+  player.wait(1s)
+  expect player.sees("Look ahead 0:20 of")
+
+  player.press(" ")
+  player.wait(20s)
+  expect player.sees("Look ahead 2:10 of") and not player.look_ahead().is_playing
+  player.press(" ")
+  expect player.sees("Look ahead 0:10 of") and player.look_ahead().is_playing
+
+  player.press(each("p", "\x1b"))
+  player.wait(1s)
+  expect player.sees("0:10 of 8:00 PAUSED") and player.search().is_fast
+}
+
+test "the look ahead shows a leaky sweep's fewest stripes" {
+  var player = drawing_sweep(wait: 0)
+  player.press("\rp" + end)
+  expect player.sees("Not clean by 2:00. Fewest stripes: 14 at 0:49")
+  expect player.sees("Look ahead 2:00 of 2:00") and player.sees("Striped cells: 33")
+}
+
+test "a wait makes that sweep clean, for every seed, and the drill then finds her in time" {
+  set_time_limit(120s)
+  var player = drawing_sweep(wait: 10, seed: each(0..4))
+  player.press("\rp" + end)
+  expect player.sees("Clean at 0:59") and player.sees("Look ahead 0:59 of 0:59")
+  expect player.sees("Striped cells: 0")
+  at_top = player.look_ahead().scenes.filter(scene => scene.team[0].at == cell_at(14, 2))
+  expect at_top.map(scene => scene.second) == List.filled_by(11, i => 41 + i)
+  player.press("H")
+  expect player.sees("P1 waiting")
+
+  player.press("p" + ".".repeat(59))
+  expect player.replay().outcome == :found
+}
+
+test "a half-drawn loop counts, orders do nothing there, and the drill is as it was left" {
+  var player = drawing_sweep(wait: 10)
+  before = copy player
+  player.press("p" + end)
+  expect player.sees("Clean at 0:59")
+
+  shown = copy player.runs
+  player.press("g\r.X+=-2\t\x7f\x08fjkJKrzm")
+  expect player.runs == shown
+
+  player.press(each("p", "\x1b"))
+  expect player.app == before.app and player.runs == before.runs
+  expect player.sees("0:00 of 8:00 PAUSED") and player.sees("Striped cells: 99")
+  expect player.search().orders.stops.map(stop => stop.wait) == [0, 0, 10, 0]
+}
+
+test "the look ahead draws all of the staff, and every patrol's route" {
+  var player = drawing_sweep(wait: 10)
+  player.press("p")
+  look = player.look_ahead()
+  for ahead in 10..=50 by 10 {
+    player.press("L")
+    team = look.scenes[ahead].team
+    routes = Set.of(team[..2].flat_map(member => member.ahead + member.lap))
+    dotted = routes.filter(
+      cell => look.zoo.ground[cell] is :path and not team.any(member => member.at == cell)
+    )
+    expect Set.of(player.cells_with(0, ['•'])) == dotted
+    for member in team {
+      glyph = if member.role is :patrol { 'P' } else { 'L' }
+      expect player.glyphs_at(grid.column_of(member.at), grid.row_of(member.at))[0] == glyph
+    }
+  }
 }

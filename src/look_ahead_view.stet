@@ -1,0 +1,79 @@
+// The screen and the keys of the look ahead. It's never handed the drill.
+import extra/term_ui as ui
+import extra/tui { Frame, Style }
+import ./board { Mark }
+import ./grid { Cell }
+import ./look_ahead { LookAhead }
+import ./page
+import ./timeline
+
+const legend = [
+  ("• ", Style { color: board.role_color(:patrol) }, "a patrol's route"),
+  ("//", board.striped_style, "she could be here"),
+  ("//", board.leak_style, "just leaked back"),
+  ("· ", board.watched_style, "watched"),
+  ("[]", board.open_style, "open gate"),
+  ("XX", board.closed_style, "closed gate"),
+]
+
+pub fn show(edit look: LookAhead) {
+  if timeline.sought(look.showing, look.length()) is some(ahead) { look.seek(ahead) }
+  if ui.is_pressed(:char(' ')) { look.toggle_play() }
+  if look.is_playing and ui.every("look ahead", timeline.beat) { look.advance() }
+
+  page.show((edit frame) => draw(edit frame, look))
+}
+
+// Returns what the drill's clock will read this many seconds ahead.
+fn clock(look: LookAhead, ahead: Size) -> Text { page.clock(look.scenes[ahead].second) }
+
+fn draw(edit frame: Frame, look: LookAhead) {
+  scene = look.scenes[look.showing]
+  status = "Look ahead {clock(look, look.showing)} of {clock(look, look.length())}"
+  page.draw_title(edit frame, look.title, status)
+
+  board.draw(edit frame, page.board_top, board.tiles(look.zoo, scene, scene.closed, marks(look)))
+  page.draw_count(edit frame, scene)
+  for index, member in scene.team {
+    page.draw_member(edit frame, index, member.role, page.activity(member), page.plain)
+  }
+
+  page.draw_legend(edit frame, legend)
+  draw_timeline(edit frame, look)
+  page.draw_message(edit frame, [verdict(look), commentary()])
+  page.draw_keys(edit frame, 0, [
+    ("Space", "play/pause"),
+    ("Left Right", "seek (Shift: far)"),
+    ("Home End", "ends"),
+  ])
+  page.draw_keys(edit frame, 1, [("p Esc", "back to the drill"), ("q", "quit")])
+}
+
+fn draw_timeline(edit frame: Frame, look: LookAhead) {
+  length = look.length()
+  seconds = timeline.seconds(length, length)
+  timeline.draw(edit frame, seconds.map(ahead => look.scenes[ahead].striped_count()))
+  timeline.point_at(edit frame, length, look.showing, "^", page.bold)
+}
+
+fn marks(look: LookAhead) -> Map<Cell, Mark> {
+  scene = look.scenes[look.showing]
+  var drawn = Map<Cell, Mark>()
+  for member in scene.team {
+    if member.role is :patrol {
+      board.mark_route(edit drawn, look.zoo, member.ahead + member.lap, member.role)
+    }
+  }
+
+  board.mark_team(edit drawn, scene)
+  drawn
+}
+
+fn verdict(look: LookAhead) -> Text {
+  cleanest = look.cleanest()
+  (fewest, time) = (look.scenes[cleanest].striped_count(), clock(look, cleanest))
+  if fewest == 0 { return "Clean at {time}" }
+  "Not clean by {clock(look, look.length())}. Fewest stripes: {fewest} at {time}"
+}
+
+fn commentary() -> Text { "This is if you give no more orders, and she stays hidden." }
