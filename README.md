@@ -32,6 +32,7 @@ hidden, and says whether the zoo comes clean. A half-drawn loop counts, as if yo
 | Key | In the look ahead |
 |-|-|
 | Space, Left, Right, Home, End | Play and seek, as in the replay. |
+| `n` | Go to the next leak: a second in which the stripes start to flow back. The cells that they have just reached have a `!`. |
 | `p` or Esc, `q` | Go back to the drill as you left it, or quit. |
 
 | Key | In the replay |

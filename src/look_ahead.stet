@@ -1,6 +1,7 @@
 // What will happen if the player gives no further order and she stays hidden. It's worked out from
 // scenes alone, so the keeper isn't in it.
 import ./drill { Drill }
+import ./grid { Cell, cell_count }
 import ./orders { Orders }
 import ./scene { Scene }
 import ./zoo { Zoo }
@@ -15,17 +16,33 @@ pub type LookAhead {
   pub readonly title: Text,
   pub readonly zoo: Zoo,
   pub readonly scenes: Scenes,
+  // How many seconds ahead each run of leaks starts.
+  pub readonly leaks: List<Size>,
   // How many seconds ahead the page is, which is a position in `scenes`.
   pub readonly showing: Size = 0,
   pub readonly is_playing: Bool = false,
+  // Whether the player has just asked for the next leak, when there are none.
+  pub readonly has_sought_in_vain: Bool = false,
 }
   claim @showing < @scenes.size and not (@is_playing and @showing == @scenes.size - 1)
-  // Watching it changes only the second that's showing, and whether it's playing.
-  claim every method {
-    self == LookAhead { ..old self, showing: @showing, is_playing: @is_playing }
-  }
+  claim @leaks == range_list(0, @scenes.size).filter(ahead => starts_leak(@scenes, ahead))
+  // Watching it changes nothing about what will happen.
+  claim every method { @zoo == old @zoo and @scenes == old @scenes }
 
 spec fn stripes_in(scene: Scene) -> Int { scene.striped.count_of(true) }
+
+// Whether the cell is striped this many seconds after the present, and wasn't the second before.
+pub spec fn is_newly_striped(scenes: Scenes, ahead: Int, cell: Cell) -> Bool {
+  0 < ahead < scenes.size and scenes[ahead].striped[cell] and not scenes[ahead - 1].striped[cell]
+}
+
+spec fn is_leak(scenes: Scenes, ahead: Int) -> Bool {
+  any cell in 0..cell_count { is_newly_striped(scenes, ahead, cell) }
+}
+
+spec fn starts_leak(scenes: Scenes, ahead: Int) -> Bool {
+  is_leak(scenes, ahead) and not is_leak(scenes, ahead - 1)
+}
 
 pub fn LookAhead.of(drill: Drill, orders: Orders) -> LookAhead {
   claim result.zoo == drill.zoo and result.scenes[0] == orders.if_sent_off(drill.zoo, drill.scene)
@@ -49,7 +66,36 @@ pub fn LookAhead.of(drill: Drill, orders: Orders) -> LookAhead {
     scenes.push(Frozen.of(scene))
   }
 
-  LookAhead { title: drill.level.name, zoo: drill.zoo, scenes }
+  LookAhead { title: drill.level.name, zoo: drill.zoo, scenes, leaks: leaks(scenes) }
+}
+
+pub fn newly_striped(scenes: Scenes, ahead: Size) -> List<Cell> {
+  require ahead < scenes.size
+
+  claim every cell in 0..cell_count { result.has(cell) == is_newly_striped(scenes, ahead, cell) }
+
+  if ahead == 0 { return [] }
+  scenes[ahead].striped_cells().filter(cell => not scenes[ahead - 1].striped[cell])
+}
+
+fn leaks(scenes: Scenes) -> List<Size> {
+  claim result == range_list(0, scenes.size).filter(ahead => starts_leak(scenes, ahead))
+
+  // However leaks are grouped, a plan that's said to have none never loses ground.
+  claim result.is_empty() == not any ahead in 0..scenes.size { is_leak(scenes, ahead) }
+
+  var starts = List<Size>(), was_leaking = false
+  for ahead in 0..scenes.size {
+    invariant was_leaking == is_leak(scenes, ahead - 1)
+    invariant starts == range_list(0, ahead).filter(past => starts_leak(scenes, past))
+    invariant starts.is_empty() == not any past in 0..ahead { is_leak(scenes, past) }
+
+    is_leaking = not newly_striped(scenes, ahead).is_empty()
+    if is_leaking and not was_leaking { starts.push(ahead) }
+    was_leaking = is_leaking
+  }
+
+  starts
 }
 
 // How many seconds it looks ahead.
@@ -70,10 +116,18 @@ pub fn LookAhead.cleanest(self) -> Size {
 pub fn LookAhead.seek(edit self, ahead: Int) {
   @showing = ahead.clamp(0, @length())
   @is_playing = false
+  @has_sought_in_vain = false
+}
+
+// After the last leak, this goes back to the first.
+pub fn LookAhead.seek_next_leak(edit self) {
+  next = @leaks.first_where(ahead => ahead > @showing) else @leaks.first()
+  if next is some(ahead) { @seek(ahead) } else { @has_sought_in_vain = true }
 }
 
 // At the end, playing starts again from the present.
 pub fn LookAhead.toggle_play(edit self) {
+  @has_sought_in_vain = false
   if @showing == @length() { @showing = 0 }
   @is_playing = not @is_playing and @showing < @length()
 }

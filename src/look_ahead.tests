@@ -46,3 +46,21 @@ test "the cleanest second is the earliest of equals, and may be the present" {
   orders = half_drawn(edit drill, [0, 2], to: 2)
   expect LookAhead.of(drill, orders).cleanest() == 2
 }
+
+test "an unbroken run of leaks counts once, at its start" {
+  var drill = corridor(12, seconds: 13)
+  orders = half_drawn(edit drill, [0, 3], to: 3)
+  look = LookAhead.of(drill, orders)
+  expect look.counts() == [8, 7, 6, 5, 6, 7, 8, 7, 6, 5, 6, 7, 8, 7] and look.leaks == [4, 10]
+  expect newly_striped(look.scenes, 4) == [6] and newly_striped(look.scenes, 5) == [5]
+}
+
+test "the present is never a leak, so a run that's under way counts from the next second" {
+  var drill = corridor(12, seconds: 13)
+  var orders = half_drawn(edit drill, [0, 3], to: 3)
+  orders.confirm(edit drill)
+  (now, expected) = each((4, [1, 6][..]), (6, [4][..]))
+  for _ in 0..now { drill.advance() }
+  look = LookAhead.of(drill, orders)
+  expect look.leaks == expected and newly_striped(look.scenes, 0).is_empty()
+}

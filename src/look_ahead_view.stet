@@ -7,7 +7,10 @@ import ./look_ahead { LookAhead }
 import ./page
 import ./timeline
 
+const leak_style = Style { color: :numbered(16), background: :numbered(226) }
+
 const legend = [
+  ("! ", leak_style, "leaking now"),
   ("• ", Style { color: board.role_color(:patrol) }, "a patrol's route"),
   ("//", board.striped_style, "she could be here"),
   ("//", board.leak_style, "just leaked back"),
@@ -18,6 +21,7 @@ const legend = [
 
 pub fn show(edit look: LookAhead) {
   if timeline.sought(look.showing, look.length()) is some(ahead) { look.seek(ahead) }
+  if ui.is_pressed(:char('n')) { look.seek_next_leak() }
   if ui.is_pressed(:char(' ')) { look.toggle_play() }
   if look.is_playing and ui.every("look ahead", timeline.beat) { look.advance() }
 
@@ -40,11 +44,12 @@ fn draw(edit frame: Frame, look: LookAhead) {
 
   page.draw_legend(edit frame, legend)
   draw_timeline(edit frame, look)
-  page.draw_message(edit frame, [verdict(look), commentary()])
+  page.draw_message(edit frame, [verdict(look), commentary(look)])
   page.draw_keys(edit frame, 0, [
     ("Space", "play/pause"),
     ("Left Right", "seek (Shift: far)"),
     ("Home End", "ends"),
+    ("n", "next leak"),
   ])
   page.draw_keys(edit frame, 1, [("p Esc", "back to the drill"), ("q", "quit")])
 }
@@ -53,6 +58,7 @@ fn draw_timeline(edit frame: Frame, look: LookAhead) {
   length = look.length()
   seconds = timeline.seconds(length, length)
   timeline.draw(edit frame, seconds.map(ahead => look.scenes[ahead].striped_count()))
+  for leak in look.leaks { timeline.point_at(edit frame, length, leak, "!", leak_style) }
   timeline.point_at(edit frame, length, look.showing, "^", page.bold)
 }
 
@@ -63,6 +69,10 @@ fn marks(look: LookAhead) -> Map<Cell, Mark> {
     if member.role is :patrol {
       board.mark_route(edit drawn, look.zoo, member.ahead + member.lap, member.role)
     }
+  }
+
+  for cell in look_ahead.newly_striped(look.scenes, look.showing) {
+    drawn[cell] = board.styled_mark('!', leak_style)
   }
 
   board.mark_team(edit drawn, scene)
@@ -76,4 +86,13 @@ fn verdict(look: LookAhead) -> Text {
   "Not clean by {clock(look, look.length())}. Fewest stripes: {fewest} at {time}"
 }
 
-fn commentary() -> Text { "This is if you give no more orders, and she stays hidden." }
+fn commentary(look: LookAhead) -> Text {
+  if look.has_sought_in_vain { return "There are no leaks to go to." }
+  count = if look.leaks.is_empty() {
+    "No leaks"
+  } else {
+    look.leaks.size.with_noun("leak", "leaks")
+  }
+
+  "{count}. All this is if you give no more orders, and she stays hidden."
+}

@@ -684,7 +684,7 @@ test "p looks ahead from the present second, and a gate that's about to swing co
   var player = Player()
   player.press("p")
   expect player.sees("Look ahead 0:00 of 2:00") and player.sees("Striped cells: 99")
-  expect player.sees("Not clean by 2:00. Fewest stripes: 99 at 0:00")
+  expect player.sees("Not clean by 2:00. Fewest stripes: 99 at 0:00") and player.sees("No leaks.")
 
   player.press("p")
   player.press_at([(8, 8)], "gp")
@@ -795,4 +795,61 @@ test "the look ahead draws all of the staff, and every patrol's route" {
       expect player.glyphs_at(grid.column_of(member.at), grid.row_of(member.at))[0] == glyph
     }
   }
+}
+
+// Presses n this many times, and returns the time in the title after each.
+fn Player.leaks_visited(edit self, presses: Int) -> Text {
+  var times = List<Text>()
+  for _ in 0..presses {
+    @press("n")
+    (_, some(status)) = @screen.cut_text("Look ahead ") else panic("it has no title")
+    times.push(status.cut(' ').0)
+  }
+
+  times.join(" ")
+}
+
+test "n visits each leak in turn, and then the first again" {
+  var player = drawing_sweep(wait: 0)
+  player.press("\rp")
+  expect player.sees("6 leaks") and player.leaks_visited(7) == "0:14 0:24 0:35 0:42 1:22 1:30 0:14"
+
+  player = drawing_sweep(wait: 10)
+  player.press(each("\rp", "p"))
+  expect player.sees("3 leaks") and player.leaks_visited(4) == "0:14 0:24 0:35 0:14"
+}
+
+test "with no leaks, n says so beside the verdict, until the next seek" {
+  var player = Player()
+  player.press("pln")
+  expect player.sees("There are no leaks") and player.sees("Not clean by 2:00")
+  expect player.sees("Look ahead 0:01 of")
+  player.press(each("l", " "))
+  expect not player.sees("There are no leaks")
+}
+
+test "at a leak, the newly striped cells are marked, and still counted" {
+  var player = drawing_sweep(wait: 0)
+  player.press("\rp")
+  expect player.cells_with(0, ['!']).is_empty()
+  player.press("n")
+  expect player.cells_with(0, ['!']) == [cell_at(4, 9), cell_at(24, 9)]
+  expect player.sees("Striped cells: 70") and player.count_matches_stripes()
+  player.press("nnn")
+  expect player.cells_with(0, ['!']) == [cell_at(17, 2)]
+  expect player.sees("Striped cells: 23") and player.count_matches_stripes()
+}
+
+test "the look ahead's chart runs from the present to its end, and marks the leaks" {
+  var player = drawing_sweep(wait: 0)
+  player.press("\r.....pl")
+  scenes = player.look_ahead().scenes
+  var expected = tui.Frame.new((80, 24))
+  timeline.draw(edit expected, timeline.seconds(120, 120).map(i => scenes[i].striped_count()))
+  for second in [14, 24, 35, 42, 82, 90] {
+    timeline.point_at(edit expected, 120, second - 5, "!", page.plain)
+  }
+
+  timeline.point_at(edit expected, 120, 1, "^", page.plain)
+  expect player.screen.lines()[18..20] == expected.text().lines()[18..20]
 }
