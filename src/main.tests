@@ -19,6 +19,13 @@ test "q quits, and the terminal is put back" {
   expect Stdout.out.contains("GOATS")
 }
 
+test "q quits from the look ahead" {
+  run_as_written()
+  Stdin.after(1s, "\rp")
+  Stdin.after(2s, "q")
+  expect main() == 0 and Stdout.out.contains("Fewest")
+}
+
 test "Ctrl-C isn't a success" {
   run_as_written()
   Stdin.after(1s, "\x03")

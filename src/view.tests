@@ -190,10 +190,10 @@ const spellings: List<List<Text>> = [
   ["\x1b[F", "\x1bOF", "\x1b[4~", "\x1b[8~"],
 ]
 
-test "a key does the same in the drill and the replay, however the terminal spells it" {
+test "a key does the same in the drill, the look ahead and the replay, however the terminal spells it" {
   key = spellings[each(0..spellings.size)]
   var start = Player()
-  start.press(each("k\rk", "...Xh"))
+  start.press(each("k\rk", "pL", "...Xh"))
   pages = key.map(spelling => {
     var player = copy start
     player.press(spelling)
@@ -318,7 +318,7 @@ test "whatever is pressed, the count is the number of striped cells on the scree
   set_time_limit(120s)
   keys = [
     "h", "j", "k", "l", "K", "H", "L", "\r", "\r\r", "\t", "g", "gg", "\x7f", ".", ".....", "X",
-    "m", "\r+++", "-",
+    "m", "\r+++", "-", "p",
   ]
   var player = Player(seed, level % levels.all.size)
   for choice in choices {
@@ -852,4 +852,82 @@ test "the look ahead's chart runs from the present to its end, and marks the lea
 
   timeline.point_at(edit expected, 120, 1, "^", page.plain)
   expect player.screen.lines()[18..20] == expected.text().lines()[18..20]
+}
+
+fn Player.press_drill_keys(edit self, choices: [u8]) {
+  for choice in choices {
+    if @is_searching() { @press(drill_keys[choice % drill_keys.size]) }
+  }
+}
+
+test "after any orders, the drill matches the look ahead until she's found" (
+  seed: Int,
+  level: u8,
+  choices: [u8; 25],
+) {
+  set_time_limit(120s)
+  var player = Player(seed, level % levels.all.size)
+  player.press_drill_keys(choices)
+  if not player.is_searching() { return }
+
+  player.press("p")
+  look = player.look_ahead()
+  player.press("p")
+  if player.search().orders.stops.first() is some(stop) {
+    player.press_at([(grid.column_of(stop.cell), grid.row_of(stop.cell))], "\r")
+  }
+
+  var drill = player.search().drill
+  for scene in look.scenes {
+    expect Frozen.of(drill.scene) == scene
+    if drill.outcome is not none { return }
+    drill.advance()
+  }
+}
+
+test "after any orders, the look ahead is the same wherever she hides, and changes nothing" (
+  seeds: (Int, Int),
+  level: u8,
+  choices: [u8; 15],
+) {
+  set_time_limit(120s)
+  var first = Player(seeds.0, level % levels.all.size)
+  var second = Player(seeds.1, level % levels.all.size)
+  first.press_drill_keys(choices)
+  second.press_drill_keys(choices)
+  if not first.is_searching() or not second.is_searching() { return }
+
+  before = copy first.app
+  for keys in ["p", "n", "l", "n", "L", end] {
+    first.press(keys)
+    second.press(keys)
+    expect first.runs == second.runs and first.zebra_cell() is none
+    expect first.count_matches_stripes() and first.stripes_are_in_place()
+  }
+
+  first.press("p")
+  expect first.app == before
+}
+
+test "looking ahead every ten seconds leaves the replay as it would have been" {
+  set_time_limit(120s)
+  replays = ["", "p{end}p"].map(look => {
+    var player = drawing_sweep(wait: 0, seed: 1)
+    player.press("\r" + (look + ".".repeat(10)).repeat(6) + "X")
+    player.replay()
+  })
+
+  expect replays[0] == replays[1] and replays[0].film.size == 61
+}
+
+test "nothing runs off the page in the look ahead, even with the longest times" {
+  set_time_limit(120s)
+  var player = Player(level: each(0..levels.all.size), size: large_terminal)
+  seconds = levels.all[player.app.level].seconds
+  for keys in ["pn", "p", "k\r++K\r\r", "p", "n", end, "p" + ".".repeat(seconds - 20), "pn", end] {
+    player.press_and_check_margins(keys)
+  }
+
+  clock = page.clock(seconds)
+  expect player.sees("Look ahead {clock} of {clock}")
 }

@@ -33,7 +33,9 @@ fn main() {
   terminal.add("\r ".bytes)
   wait_for(terminal, edit screen, "GOATS")
   wait_for(terminal, edit screen, "0:02 of 8:00")
-  terminal.add("X".bytes)
+  terminal.add("p".bytes)
+  wait_for(terminal, edit screen, "Look ahead")
+  terminal.add("pX".bytes)
   wait_for(terminal, edit screen, "SHE GOT AWAY")
   terminal.add("q".bytes)
 
