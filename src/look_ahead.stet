@@ -1,6 +1,6 @@
 // What will happen if the player gives no further order and she stays hidden. It's worked out from
 // scenes alone, so the keeper isn't in it.
-import ./drill { Drill }
+import ./drill { Drill, look_alike }
 import ./grid { Cell, cell_count }
 import ./orders { Orders }
 import ./scene { Scene }
@@ -62,6 +62,9 @@ pub fn LookAhead.of(drill: Drill, orders: Orders) -> LookAhead {
   var scenes: Scenes = [Frozen.of(scene)]
   end = min(scene.second + longest_look, drill.level.seconds)
   while scene.second < end and scene.striped_count() > 0 {
+    invariant scenes.size > 0 and scenes[scenes.size - 1] == scene
+    invariant every i in 0..scenes.size - 1 { scenes[i].second < end and stripes_in(scenes[i]) > 0 }
+
     scene = scene.next(drill.zoo, drill.padlocked)
     scenes.push(Frozen.of(scene))
   }
@@ -138,4 +141,43 @@ pub fn LookAhead.advance(edit self) {
   next = @showing + 1
   if next == @length() { @is_playing = false }
   @showing = next
+}
+
+// The page is drawn from a LookAhead alone, so it's the same wherever she is.
+pub proof fn look_hides_her(a: Drill, b: Drill, orders: Orders) {
+  require look_alike(a, b)
+
+  claim if LookAhead.of(a, orders) returns for_a and LookAhead.of(b, orders) returns for_b {
+    for_a == for_b
+  }
+}
+
+// Nothing calls this. It's here for its claim: if the player looks ahead, sends off any half-drawn
+// loop from one of its stops and runs the drill, each second is as it was shown until she's found.
+pub fn drill_follows_look(
+  edit drill: Drill,
+  looking: Orders,
+  take sending: Orders,
+  seconds: Size,
+) -> ProofOnly<Bool> {
+  proved require drill.outcome is none
+  proved require sending.stops == looking.stops and sending.selected == looking.selected
+  proved require sending.stops.is_empty() or sending.is_ready_to_send(drill)
+  claim result
+
+  look = LookAhead.of(drill, looking)
+  if not sending.stops.is_empty() { sending.confirm(edit drill) }
+
+  spec (zoo, padlocked, level) = (drill.zoo, drill.padlocked, drill.level)
+  last = min(seconds, look.length())
+  for ahead in 0..last {
+    invariant drill.zoo == zoo and drill.padlocked == padlocked and drill.level == level
+    invariant drill.scene == look.scenes[ahead]
+    invariant drill.outcome is none | some(:found) or ahead == look.length()
+
+    if drill.outcome == :found { return proof_only(true) }
+    drill.advance()
+  }
+
+  proof_only(drill.scene == look.scenes[last])
 }

@@ -108,6 +108,14 @@ pub fn Orders.confirm(edit self, edit drill: Drill) {
   }
 }
 
+// Whether Enter would send the selected patrol off.
+pub spec fn Orders.is_ready_to_send(self, drill: Drill) -> Bool {
+  @selected < drill.scene.team.size
+    and drill.scene.team[@selected].role is :patrol
+    and drill.zoo.ground[@cursor] is :path | :gateway
+    and @stops.any(stop => stop.cell == @cursor)
+}
+
 // Returns the scene as it would be if any half-drawn loop were sent off now.
 pub fn Orders.if_sent_off(self, zoo: Zoo, take scene: Scene) -> Scene {
   if not @stops.is_empty() { scene.team[@selected].patrol(zoo, @stops) }
