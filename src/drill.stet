@@ -195,6 +195,7 @@ pub fn Drill.send_patrol(edit self, member: Size, stops: [Stop]) {
     stop.cell == stops[0].cell or @scene.team[member].lap.has(stop.cell)
   }
 
+  claim staff.is_sent_around(@scene.team[member], stops)
   claim @scene.team.without(member) == (old @scene.team).without(member)
 
   @scene.team[member].patrol(@zoo, stops)

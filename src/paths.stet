@@ -25,6 +25,32 @@ pub spec fn avoids_walls(zoo: Zoo, cells: [Cell]) -> Bool {
   every cell in cells { zoo.ground[cell] is :path | :gateway }
 }
 
+// Where somebody who starts at `from` is after this many seconds.
+spec fn place_after(from: Cell, cells: [Cell], seconds: Int) -> Cell {
+  if 1 <= seconds <= cells.size { cells[seconds - 1] } else { from }
+}
+
+// Whether they keep moving until they first reach the stop, and then stay for exactly its wait.
+pub spec fn is_leg(from: Cell, stop: Stop, cells: [Cell]) -> Bool {
+  arrival = cells.size - stop.wait
+  arrival >= 0 and every second in 0..=cells.size {
+    place = place_after(from, cells, second)
+    (place == stop.cell) == (second >= arrival)
+      and (second >= arrival or place != place_after(from, cells, second + 1))
+  }
+}
+
+// Whether these cells are the first `count` legs of a loop, from each stop to the next.
+pub spec fn are_legs(stops: [Stop], count: Int, cells: [Cell]) -> Bool {
+  decreases max(count, 0)
+
+  if not 1 <= count <= stops.size { return count == 0 and cells.size == 0 }
+  any start in 0..=cells.size {
+    are_legs(stops, count - 1, cells[..start])
+      and is_leg(stops[count - 1].cell, stops[count % stops.size], cells[start..])
+  }
+}
+
 spec fn are_plausible(found: [Int?; cell_count], zoo: Zoo, origin: Cell, closed: Layer) -> Bool {
   every cell in 0..cell_count {
     if found[cell] is some(steps) {
@@ -55,12 +81,16 @@ pub fn distances(zoo: Zoo, origin: Cell, closed: Layer = all_open) -> [Int?; cel
 // gates. There has to be a way.
 pub fn walk(zoo: Zoo, from: Cell, to: Cell) -> List<Cell> {
   claim is_walk(from, result) and end_of_walk(from, result) == to and avoids_walls(zoo, result)
+  claim is_leg(from, Stop { cell: to }, result)
 
   remaining = distances(zoo, to)
   length = remaining[from] else panic("every path in a zoo is connected")
   var cells = List<Cell>(), at = from
   for left in reverse 0..length {
     invariant remaining[at] == left and end_of_walk(from, cells) == at
+    invariant every second in 0..=cells.size {
+      remaining[place_after(from, cells, second)] == length - second
+    }
 
     at = grid.steps_from(at).first_where(next => remaining[next] == left)
       else panic("one neighbor is always a step closer")
@@ -73,7 +103,7 @@ pub fn walk(zoo: Zoo, from: Cell, to: Cell) -> List<Cell> {
 // Returns where somebody is in each second of walking to a stop and waiting there.
 pub fn leg(zoo: Zoo, from: Cell, stop: Stop) -> List<Cell> {
   claim is_walk(from, result) and end_of_walk(from, result) == stop.cell
-  claim avoids_walls(zoo, result)
+  claim avoids_walls(zoo, result) and is_leg(from, stop, result)
 
   walk(zoo, from, stop.cell) + List.filled(stop.wait, stop.cell)
 }
@@ -87,6 +117,7 @@ pub fn lap(zoo: Zoo, stops: [Stop]) -> List<Cell> {
   }
 
   claim every stop in stops { stop.cell == stops[0].cell or result.has(stop.cell) }
+  claim if stops.size > 1 { are_legs(stops, stops.size, result) } else { result.is_empty() }
 
   if stops.size <= 1 { return [] }
 
@@ -95,8 +126,12 @@ pub fn lap(zoo: Zoo, stops: [Stop]) -> List<Cell> {
     invariant is_walk(stops[0].cell, cells)
       and end_of_walk(stops[0].cell, cells)
         == stops[if index < stops.size { index } else { 0 }].cell
+    invariant are_legs(stops, index, cells)
 
+    spec before = cells
     cells.append(leg(zoo, stop.cell, stops[(index + 1) % stops.size]))
+    prove cells[..before.size] == before
+    prove is_leg(stop.cell, stops[(index + 1) % stops.size], cells[before.size..])
   }
 
   cells

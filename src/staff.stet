@@ -39,6 +39,18 @@ pub spec fn keeps_to_paths(member: Member, zoo: Zoo) -> Bool {
     and avoids_walls(zoo, member.lap)
 }
 
+// Whether their route goes to the first stop and then around them all in order, and stands still
+// only for each stop's wait.
+pub spec fn is_sent_around(member: Member, stops: [Stop]) -> Bool {
+  stops.size > 0
+    and paths.is_leg(member.at, stops[0], member.ahead)
+    and if stops.size > 1 {
+      paths.are_legs(stops, stops.size, member.lap)
+    } else {
+      member.lap.size == 0
+    }
+}
+
 pub fn Member.new(role: Role, at: Cell) -> Member { Member { role, at } }
 
 // Has them walk to the first stop, and then around all of the stops for good.
@@ -47,6 +59,7 @@ pub fn Member.patrol(edit self, zoo: Zoo, stops: [Stop]) {
 
   claim end_of_walk(@at, @ahead) == stops[0].cell
   claim every stop in stops { stop.cell == stops[0].cell or @lap.has(stop.cell) }
+  claim is_sent_around(self, stops)
   claim avoids_walls(zoo, @ahead) and avoids_walls(zoo, @lap)
 
   @ahead = paths.leg(zoo, @at, stops[0])
