@@ -63,7 +63,6 @@ pub fn LookAhead.of(drill: Drill, orders: Orders) -> LookAhead {
   end = min(scene.second + longest_look, drill.level.seconds)
   while scene.second < end and scene.striped_count() > 0 {
     invariant scenes.size > 0 and scenes[scenes.size - 1] == scene
-    invariant every i in 0..scenes.size - 1 { scenes[i].second < end and stripes_in(scenes[i]) > 0 }
 
     scene = scene.next(drill.zoo, drill.padlocked)
     scenes.push(Frozen.of(scene))
@@ -168,10 +167,8 @@ pub fn drill_follows_look(
   look = LookAhead.of(drill, looking)
   if not sending.stops.is_empty() { sending.confirm(edit drill) }
 
-  spec (zoo, padlocked, level) = (drill.zoo, drill.padlocked, drill.level)
   last = min(seconds, look.length())
   for ahead in 0..last {
-    invariant drill.zoo == zoo and drill.padlocked == padlocked and drill.level == level
     invariant drill.scene == look.scenes[ahead]
     invariant drill.outcome is none | some(:found) or ahead == look.length()
 

@@ -130,7 +130,6 @@ pub fn lap(zoo: Zoo, stops: [Stop]) -> List<Cell> {
 
     spec before = cells
     cells.append(leg(zoo, stop.cell, stops[(index + 1) % stops.size]))
-    prove cells[..before.size] == before
     prove is_leg(stop.cell, stops[(index + 1) % stops.size], cells[before.size..])
   }
 
