@@ -26,8 +26,9 @@ not. You win when any of your staff sees her.
 | `p` | Pause, and look ahead. |
 | `X`, `q` | Call off the drill and see the replay, or quit. |
 
-The look ahead shows up to two minutes of what will happen if you give no further order and she stays
-hidden, and says whether the zoo comes clean. A half-drawn loop counts, as if you had sent it off.
+The look ahead shows up to two minutes of what will happen if you give no further order and she
+stays hidden, and says whether the zoo comes clean. A half-drawn loop counts, as if it were sent
+off.
 
 | Key | In the look ahead |
 |-|-|
@@ -73,8 +74,19 @@ hidden, and says whether the zoo comes clean. A half-drawn loop counts, as if yo
   there.
 - **The staff.** Each second they move on to the next cell of their route, which is at most a step
   away and is never a wall. A route ends at its post or first stop, and a lap passes every stop.
-  Repeating a lookout's order changes nothing. The order of the stops, that the way is the shortest,
-  and how long a climb takes are only tested.
+  Repeating a lookout's order changes nothing. That the way is the shortest, and how long a climb
+  takes, are only tested.
+- **Waits.** A patrol's route takes its stops in order. It keeps moving until it first reaches the
+  next stop, and then stays for exactly that stop's wait. Changing a wait changes only the stop
+  under the cursor, keeps within 0 to 60, and is refused exactly when there's no stop there. That
+  she plans around waits, and how they're shown, are only tested.
+- **The look ahead.** If you send off any half-drawn loop and give no other order, each second of
+  the drill has the same staff, gates, watched ground and stripes as the look ahead, until she's
+  found. It ends at the first second that's 120 from now, is the end of the clock or has no stripes.
+  Its leaks, its newly striped cells and its earliest second with the fewest stripes are exactly
+  those that NOTES.md defines. It's the same wherever she is. Opening and closing it pauses the
+  clock, and leaves the drill and your orders as they were. Its keys, the verdict's wording, and
+  drawing the routes, the leaks and the chart are only tested.
 - **Nothing gives her away.** Two drills that differ only in where she is and what she knows start
   alike, and stay alike until she's found in one. Enter and `g` have the same effect and the same
   refusal in both, and their pages are drawn with the same characters and colors. The code that
@@ -96,5 +108,6 @@ her.
 
 ## The code
 In src/, `drill` holds the rules together, from `zoo`, `sight`, `staff`, `stripes`, `scene` and
-`keeper`, and `film` finds the slips. `levels` has the maps. `app`, `search`, `orders` and `replay`
-are the state of the interface, which `board`, `page`, `timeline` and the views draw.
+`keeper`, and `film` finds the slips. `levels` has the maps. `app`, `search`, `orders`,
+`look_ahead` and `replay` are the state of the interface, which `board`, `page`, `timeline` and the
+views draw.
