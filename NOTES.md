@@ -1,9 +1,13 @@
 # Notes
 
 ## Open questions
-- **Does a leak that's already under way count in a look ahead?** Only seconds after the present
-  count, so here it's counted at the next second. The alternative is to leave it out because its run
-  began earlier, but then the page could say "No leaks" while the stripes spread.
+- **How does somebody who has moved since an order pick up their earlier ones when it's undone?**
+  Putting them straight back would break rule 9, so here they walk back to the point that they had
+  reached, and go on from there. A loop is then late by the time away and the walk back. The
+  alternative is to head for their next stop or their post, which could skip part of a sweep.
+- **Does a lookout who walks back after an undo climb again?** Here they only do what was left of
+  their climb, so one who had been on watch is on watch as soon as they're back. The alternative is
+  the full 3 seconds, as at a new post.
 
 ## Rules that must always hold
 1. While she's hidden, the keeper is inside the striped area.
@@ -23,9 +27,12 @@
     second for second and cell for cell, until she's found.
 12. Looking ahead changes nothing in the drill or its replay, and tells you nothing about where she
     is.
+13. If you give an order and undo it in the same second, the drill and its replay go as if you had
+    never given it, her path included.
+14. Undoing one person's order changes nobody else's orders.
 
 ## Other rules
-The owner has settled these four:
+The owner has settled these five:
 - One sighting, even over a hedge, teaches her that person's whole orders at the time, waits
   included. She doesn't learn of new orders until she sees that person again.
 - She doesn't forget somebody who isn't where she expects. She goes on planning around their old
@@ -33,6 +40,7 @@ The owner has settled these four:
 - A drill ends when somebody sees her, when the clock runs out or when you call it off with `X`.
 - A run of crossings is judged by its start. "The moment" is the slip at which the fewest cells were
   striped.
+- In a look ahead, a leak that's already under way counts from the next second.
 
 In the drill and the replay:
 - A gate swings at the next second, and not when its key is pressed. If she's in the gateway then,
@@ -63,6 +71,17 @@ In the drill and the replay:
 - A second of the drill takes 0.4 seconds, or 0.1 at the fast speed.
 - In a terminal that's smaller than 80 by 24, the map is hidden and the clock waits.
 - Each drill after the first uses the next seed. Nothing is saved.
+
+Undoing an order:
+- Each person has one order to undo, their latest, however old. Once it's undone they have none
+  until their next, even if it was given and undone in one second. There's no redo.
+- Before their first order, their orders were to stay at the entrance.
+- Giving a lookout the post that they already have isn't an order, even while they're walking back
+  after an undo. Sending a patrol off always is, even on the same loop.
+- The walk back takes the shortest way, and is part of their route. She learns of restored orders as
+  she does of new ones.
+- It leaves the clock, the gates, the cursor and any half-drawn loop alone. That loop still takes
+  the place of the patrol's route on the map and in the look ahead, until it's dropped.
 
 In the look ahead:
 - It shows what will happen if you give no further order and she stays hidden. Gates that are about
