@@ -79,6 +79,13 @@ pub fn Member.post(edit self, zoo: Zoo, post: Cell) {
   @lap = []
 }
 
+// Has them pick up the orders that they had `earlier`, from the point that they had reached. If
+// they've left it, they walk back first.
+pub fn Member.resume(edit self, zoo: Zoo, earlier: Member) {
+  @ahead = paths.walk(zoo, @at, earlier.at) + earlier.ahead
+  @lap = earlier.lap
+}
+
 // Whether they've moved on to the next cell of their route, or stayed put if they have none.
 pub spec fn has_advanced(before: Member, after: Member) -> Bool {
   route = if before.ahead.size == 0 { before.lap } else { before.ahead }

@@ -93,6 +93,35 @@ test "a lookout sees little until three seconds after reaching the post" {
   expect member.sight() == 6
 }
 
+test "a patrol that resumes a loop walks back to where it was, and finishes its wait" {
+  var member = Member.new(:patrol, 0)
+  member.patrol(corridor(), [Stop { cell: 2, wait: 3 }, Stop { cell: 4 }])
+  expect track(edit member, 3) == [1, 2, 2]
+  earlier = copy member
+  member.patrol(corridor(), stops_at([9, 12]))
+  expect track(edit member, 3) == [3, 4, 5]
+
+  member.resume(corridor(), earlier)
+  expect track(edit member, 13) == [4, 3, 2, 2, 2, 3, 4, 3, 2, 2, 2, 2, 3]
+}
+
+test "a lookout who walks back to a post has only what was left of the climb" {
+  climbed = each(0..=3)
+  var member = Member.new(:lookout, 0)
+  member.post(corridor(), 1)
+  _ = track(edit member, 1 + climbed)
+  earlier = copy member
+  member.post(corridor(), 3)
+  _ = track(edit member, 9)
+
+  member.resume(corridor(), earlier)
+  for cell in [2, 1, 1, 1, 1][..5 - climbed] {
+    expect member.sight() == 1 and track(edit member, 1) == [cell]
+  }
+
+  expect member.sight() == 6
+}
+
 test "the team watches what any of them sees" {
   watched = watched_by([Member.new(:patrol, 0), Member.new(:lookout, 12)], corridor())
   for cell in 0..cell_count { expect watched[cell] == (cell is 0..=3 | 6..=18) }
