@@ -21,6 +21,7 @@ not. You win when any of your staff sees her.
 | Enter | Post the lookout here, or add a stop to the patrol's loop. Enter again on any stop sends the patrol off. |
 | `+` or `=`, `-` | Add or take off a second of waiting, up to 60, at the stop under the cursor. A stop with a wait is a `W`. |
 | Backspace, Esc | Take back a stop, or drop the loop that you're drawing. |
+| `u` | Undo the chosen person's latest order. They pick up their earlier orders from the point that they had reached, and walk back to it if they've left it. There's no redo. |
 | `g` | Close or open the gate here. Anywhere else, jump to the nearest gate. |
 | Space, `.`, `f` | Run or pause, run one second, or switch to fast. |
 | `p` | Pause, and look ahead. |

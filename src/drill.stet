@@ -13,6 +13,10 @@ import ./zoo { Zoo, is_open }
 
 pub type Outcome = found | out_of_time | called_off
 
+// What undoing somebody's latest order would do. `back_to` holds them as they were just before it.
+// This is kept out of the scene, so that an undone order leaves no trace in the film or her notes.
+pub type Undo = no_order_yet | back_to(Member) | already_undone
+
 pub type Drill {
   pub readonly level: Level,
   pub readonly zoo: Zoo,
@@ -20,6 +24,8 @@ pub type Drill {
   // The gates that will be closed from the next second on. If gates swung at once, a player could
   // stop the clock and wipe the stripes from every gateway with one padlock.
   pub readonly padlocked: Layer,
+  // One for each of the staff.
+  pub readonly undos: List<Undo>,
   pub readonly outcome: Outcome? = none,
   keeper: Keeper,
   film: Film,
@@ -90,7 +96,8 @@ pub fn Drill.new(level: Level, seed: Int) -> Drill {
     + List.filled(level.lookouts, Member.new(:lookout, zoo.entrance))
   scene = Scene.new(zoo, team)
   keeper = Keeper.new(hiding_place(zoo, scene, seed), team.size, seed)
-  Drill { level, zoo, scene, padlocked: scene.closed, keeper, film: [shot(scene, keeper)] }
+  undos = List.filled(team.size, Undo.no_order_yet)
+  Drill { level, zoo, scene, padlocked: scene.closed, undos, keeper, film: [shot(scene, keeper)] }
 }
 
 spec fn is_shot_of(taken: Shot, scene: Scene, keeper: Keeper) -> Bool {
@@ -198,6 +205,7 @@ pub fn Drill.send_patrol(edit self, member: Size, stops: [Stop]) {
   claim staff.is_sent_around(@scene.team[member], stops)
   claim @scene.team.without(member) == (old @scene.team).without(member)
 
+  @undos[member] = :back_to(@scene.team[member])
   @scene.team[member].patrol(@zoo, stops)
 }
 
@@ -211,7 +219,20 @@ pub fn Drill.post_lookout(edit self, member: Size, post: Cell) {
     @scene == old @scene
   }
 
+  before = @scene.team[member]
   @scene.team[member].post(@zoo, post)
+
+  // The post that they already have isn't an order.
+  if @scene.team[member] != before { @undos[member] = :back_to(before) }
+}
+
+// Undoes somebody's latest order, which they have to have.
+pub fn Drill.undo_order(edit self, member: Size) {
+  require member < @scene.team.size
+
+  :back_to(earlier) =
+    replace(edit @undos[member], :already_undone) else panic("there's no order to undo")
+  @scene.team[member].resume(@zoo, earlier)
 }
 
 pub fn Drill.spare_padlocks(self) -> Int {

@@ -11,6 +11,8 @@ pub table Refusal | message: Str {
   no_padlock      | "Every padlock is in use. Open another gate first."
   not_a_stop      | "Only a stop can have a wait. Move onto one in the loop that you're drawing."
   not_a_patrol    | "A lookout has no stops to wait at. Choose a patrol, and draw a loop."
+  no_order_yet    | "There's no order to undo. This person hasn't had one in this drill."
+  already_undone  | "There's no order to undo. This person's latest is already undone."
 }
 
 pub type Orders {
@@ -105,6 +107,16 @@ pub fn Orders.confirm(edit self, edit drill: Drill) {
     drill.send_patrol(@selected, replace(edit @stops, []))
   } else {
     @stops.push(Stop { cell: @cursor })
+  }
+}
+
+// Undoes the latest order that the selected person was given.
+pub fn Orders.undo_order(edit self, edit drill: Drill) {
+  @refusal = none
+  match drill.undos[@selected] {
+    :no_order_yet => @refusal = :no_order_yet
+    :already_undone => @refusal = :already_undone
+    :back_to(_) => drill.undo_order(@selected)
   }
 }
 

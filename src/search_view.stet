@@ -60,6 +60,7 @@ fn handle_order_keys(edit orders: Orders, edit drill: Drill) {
   if ui.is_pressed(:enter) { orders.confirm(edit drill) }
   if ui.is_pressed(:backspace) or ui.is_pressed(:char('h'), mods: :ctrl) { orders.undo_stop() }
   if ui.is_pressed(:escape) { orders.cancel() }
+  if ui.is_pressed(:char('u')) { orders.undo_order(edit drill) }
   if ui.is_pressed(:char('g')) { orders.use_gate(edit drill) }
   if ui.is_pressed(:char('+')) or ui.is_pressed(:char('=')) { orders.change_wait(drill.scene, 1) }
   if ui.is_pressed(:char('-')) { orders.change_wait(drill.scene, -1) }
@@ -95,6 +96,7 @@ fn draw(edit frame: Frame, search: Search) {
     ("g", "gate"),
   ])
   page.draw_keys(edit frame, 1, [
+    ("u", "undo"),
     ("Space", "run/pause"),
     (".", "step"),
     ("f", "fast"),
