@@ -50,7 +50,7 @@ pub fn activity(member: Member) -> Str {
     :patrol if not member.lap.is_empty() => "on a loop"
     :patrol => if member.ahead.is_empty() { "standing" } else { "on the way" }
     :lookout if member.ahead.is_empty() => "on watch"
-    :lookout => if member.ahead.last() == member.at { "climbing" } else { "on the way" }
+    :lookout => if member.is_waiting() { "climbing" } else { "on the way" }
   }
 }
 

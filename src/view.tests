@@ -1064,3 +1064,21 @@ test "u does nothing in the replay, and the next drill has nothing to undo" {
   player.press("ru")
   expect player.sees("hasn't had one")
 }
+
+test "a lookout who passes over their post while walking back isn't said to be climbing" {
+  var player = Player()
+  player.press("3kk\rk\r...u")
+  for (row, activity) in [
+    (13, "on the way"),
+    (14, "on the way"),
+    (15, "on the way"),
+    (14, "on the way"),
+    (13, "climbing"),
+    (13, "climbing"),
+    (13, "climbing"),
+    (13, "on watch"),
+  ] {
+    player.press(".")
+    expect player.glyphs_at(14, row) == ['L', '3'] and player.sees("L3 {activity}")
+  }
+}
