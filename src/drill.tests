@@ -47,7 +47,7 @@ test "the film is released when the drill is over, and has her place in each sec
 }
 
 // Each number picks one of the things that the order could be about.
-type Order = loop_through(u8, [(u8, u8); 3]) | post(u8) | toggle(u8) | wait
+type Order = loop_through(u8, [(u8, u8); 3]) | post(u8) | toggle(u8) | undo(u8) | wait
 
 fn Drill.give(edit self, order: Order) {
   var open = List<Cell>()
@@ -67,6 +67,10 @@ fn Drill.give(edit self, order: Order) {
     }
     :post(n) => @post_lookout(@level.patrols, open[Int(n) * 37 % open.size])
     :toggle(n) => _ = @toggle_gate(gates[n % gates.size])
+    :undo(n) => {
+      who = n % @undos.size
+      if @undos[who] is :back_to(_) { @undo_order(who) }
+    }
     :wait => {}
   }
 }
@@ -153,5 +157,81 @@ test "until she spots anybody, her route is the same whatever the staff are told
       if (quiet.keeper.notes + busy.keeper.notes).any(note => note is not none) { return }
       expect busy.keeper.at == quiet.keeper.at
     }
+  }
+}
+
+// Starts a drill, and gives these orders three seconds apart.
+fn after_orders(seed: Int, level: u8, orders: [Order]) -> Drill {
+  var drill = Drill.new(levels.all[level % levels.all.size], seed)
+  for order in orders {
+    drill.give(order)
+    for _ in 0..3 { drill.advance() }
+  }
+
+  drill
+}
+
+// Sends somebody to a place that's no part of their orders.
+fn Drill.send_astray(edit self, who: Size, pick: u8) {
+  member = @scene.team[who]
+  cells =
+    @film[0].scene.striped_cells().filter(cell => cell != (member.ahead.last() else member.at))
+  cell = cells[Int(pick) * 37 % cells.size]
+  if member.role is :patrol {
+    @send_patrol(who, stops_at([cell]))
+  } else {
+    @post_lookout(who, cell)
+  }
+}
+
+test "after any orders, one that's undone in the same second makes no difference to the film" (
+  seed: Int,
+  level: u8,
+  orders: [Order; 4],
+  stray: (u8, u8),
+) {
+  set_time_limit(120s)
+  var plain = after_orders(seed, level, orders)
+  var undone = copy plain
+  who = stray.0 % plain.scene.team.size
+  undone.send_astray(who, stray.1)
+  undone.undo_order(who)
+  for _ in 0..8 {
+    plain.advance()
+    undone.advance()
+  }
+
+  expect undone.film == plain.film and undone.keeper == plain.keeper
+}
+
+// A plain model, from the owner's words: a double keeps the earlier orders, and is held still until
+// the real person is back beside them.
+test "however late an order is undone, they go straight back and carry on, and nobody else changes" (
+  seed: Int,
+  level: u8,
+  orders: [Order; 4],
+  stray: (u8, u8),
+  delay: u8,
+) {
+  set_time_limit(120s)
+  var drill = after_orders(seed, level, orders)
+  who = stray.0 % drill.scene.team.size
+  var double = copy drill.scene.team[who]
+  drill.send_astray(who, stray.1)
+  for _ in 0..delay % 20 { drill.advance() }
+
+  before = copy drill.scene.team
+  drill.undo_order(who)
+  for index, other in drill.scene.team {
+    expect other.at == before[index].at and (index == who or other == before[index])
+  }
+
+  var member = copy drill.scene.team[who]
+  steps_back = paths.distances(drill.zoo, double.at)[member.at] else panic("it's connected")
+  for _ in 0..steps_back { member.advance() }
+  for _ in 0..200 {
+    expect member.at == double.at and member.sight() == double.sight()
+    member.advance()
+    double.advance()
   }
 }

@@ -307,7 +307,7 @@ test "a stop with a wait is a W, even on stripes or a gate, and the cursor shows
 // These give orders and run the clock, and don't call the drill off.
 const drill_keys = [
   "h", "j", "k", "l", "K", "H", "L", "J", "\r", "\r\r", "\t", "g", "gg", "\x7f", ".", ".....",
-  "\r+++", "-",
+  "\r+++", "-", "u",
 ]
 
 test "whatever is pressed, the count is the number of striped cells on the screen" (
@@ -318,7 +318,7 @@ test "whatever is pressed, the count is the number of striped cells on the scree
   set_time_limit(120s)
   keys = [
     "h", "j", "k", "l", "K", "H", "L", "\r", "\r\r", "\t", "g", "gg", "\x7f", ".", ".....", "X",
-    "m", "\r+++", "-", "p",
+    "m", "\r+++", "-", "p", "u",
   ]
   var player = Player(seed, level % levels.all.size)
   for choice in choices {
@@ -636,6 +636,11 @@ test "nothing runs off the page as a wait is set or refused" {
   for keys in ["+", "\r", "+".repeat(60), "\r", "\t\t\t+", "3+"] {
     player.press_and_check_margins(keys)
   }
+}
+
+test "nothing runs off the page as an order is undone, or there's none to undo" {
+  var player = Player(level: each(0..levels.all.size), size: large_terminal)
+  for keys in ["u", "k\r\r", "u", "u"] { player.press_and_check_margins(keys) }
 }
 
 test "when the clock runs out, the replay has the whole time, and nothing runs off the page" {
