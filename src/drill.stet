@@ -60,6 +60,13 @@ pub type Drill {
   claim every method except [advance] {
     every i in 0..@scene.team.size { @scene.team[i].at == (old @scene.team)[i].at }
   }
+  // Each person has one order to undo, and only their next order or its undoing replaces it.
+  claim @undos.size == @scene.team.size and every i in 0..@undos.size {
+    if @undos[i] is :back_to(earlier) {
+      earlier.role == @scene.team[i].role and staff.keeps_to_paths(earlier, @zoo)
+    }
+  }
+  claim every method except [send_patrol, post_lookout, undo_order] { @undos == old @undos }
   // The film has her true place in each second, and none is changed afterward.
   claim @film.size == @scene.second + 1 and @film[@film.size - 1].keeper_at == @keeper.at
   claim film.is_lawful(@film, @zoo)
@@ -80,6 +87,7 @@ pub fn Drill.new(level: Level, seed: Int) -> Drill {
   claim result.scene.team.size == level.patrols + level.lookouts
   claim every member in result.scene.team { member.at == result.zoo.entrance }
   claim not result.padlocked.has(true) and not result.scene.closed.has(true)
+  claim every undo in result.undos { undo is :no_order_yet }
   claim every note in result.keeper.notes { note is none }
   claim every cell in 0..cell_count {
     result.scene.watched[cell] == result.scene.team.any(member => member.sees(result.zoo, cell))
@@ -204,6 +212,8 @@ pub fn Drill.send_patrol(edit self, member: Size, stops: [Stop]) {
 
   claim staff.is_sent_around(@scene.team[member], stops)
   claim @scene.team.without(member) == (old @scene.team).without(member)
+  claim @undos[member] == :back_to((old @scene.team)[member])
+  claim @undos.without(member) == (old @undos).without(member)
 
   @undos[member] = :back_to(@scene.team[member])
   @scene.team[member].patrol(@zoo, stops)
@@ -216,8 +226,12 @@ pub fn Drill.post_lookout(edit self, member: Size, post: Cell) {
   claim paths.end_of_walk(@scene.team[member].at, @scene.team[member].ahead) == post
   claim @scene.team.without(member) == (old @scene.team).without(member)
   claim if old paths.end_of_walk(@scene.team[member].at, @scene.team[member].ahead) == post {
-    @scene == old @scene
+    @scene == old @scene and @undos == old @undos
+  } else {
+    @undos[member] == :back_to((old @scene.team)[member])
   }
+
+  claim @undos.without(member) == (old @undos).without(member)
 
   before = @scene.team[member]
   @scene.team[member].post(@zoo, post)
@@ -226,9 +240,15 @@ pub fn Drill.post_lookout(edit self, member: Size, post: Cell) {
   if @scene.team[member] != before { @undos[member] = :back_to(before) }
 }
 
-// Undoes somebody's latest order, which they have to have.
+// Undoes somebody's latest order. There has to be one that isn't undone yet.
 pub fn Drill.undo_order(edit self, member: Size) {
   require member < @scene.team.size
+
+  claim (old @undos)[member] is :back_to(earlier)
+    and staff.has_resumed(@scene.team[member], earlier)
+  claim @undos[member] is :already_undone
+  claim @scene.team.without(member) == (old @scene.team).without(member)
+  claim @undos.without(member) == (old @undos).without(member)
 
   :back_to(earlier) =
     replace(edit @undos[member], :already_undone) else panic("there's no order to undo")
@@ -269,6 +289,7 @@ pub spec fn look_alike(a: Drill, b: Drill) -> Bool {
     and a.zoo == b.zoo
     and a.scene == b.scene
     and a.padlocked == b.padlocked
+    and a.undos == b.undos
     and a.outcome == b.outcome
     and a.film.size == b.film.size
     and every second in 0..a.film.size { a.film[second].scene == b.film[second].scene }
@@ -288,4 +309,50 @@ pub fn second_hides_her(edit a: Drill, edit b: Drill) -> ProofOnly<Bool> {
   a.advance()
   b.advance()
   proof_only(a.outcome == :found or b.outcome == :found or look_alike(a, b))
+}
+
+// Whether two drills are the same, the keeper and the film included, but for what can be undone.
+spec fn go_alike(a: Drill, b: Drill) -> Bool {
+  a.level == b.level
+    and a.zoo == b.zoo
+    and a.scene == b.scene
+    and a.padlocked == b.padlocked
+    and a.outcome == b.outcome
+    and a.keeper == b.keeper
+    and a.film == b.film
+}
+
+// Nothing calls these three. They're here for their claims: an order that's undone in the same
+// second changes only what can be undone, and that makes no difference to the seconds that follow.
+pub fn undone_loop_leaves_no_trace(
+  edit drill: Drill,
+  member: Size,
+  stops: [Stop],
+) -> ProofOnly<Bool> {
+  claim result
+
+  spec before = drill
+  drill.send_patrol(member, stops)
+  drill.undo_order(member)
+  proof_only(go_alike(drill, before))
+}
+
+pub fn undone_post_leaves_no_trace(edit drill: Drill, member: Size, post: Cell) -> ProofOnly<Bool> {
+  proved require member < drill.scene.team.size
+    and paths.end_of_walk(drill.scene.team[member].at, drill.scene.team[member].ahead) != post
+  claim result
+
+  spec before = drill
+  drill.post_lookout(member, post)
+  drill.undo_order(member)
+  proof_only(go_alike(drill, before))
+}
+
+pub fn second_ignores_undos(edit a: Drill, edit b: Drill) -> ProofOnly<Bool> {
+  proved require go_alike(a, b)
+  claim result
+
+  a.advance()
+  b.advance()
+  proof_only(go_alike(a, b))
 }

@@ -112,6 +112,21 @@ pub fn Orders.confirm(edit self, edit drill: Drill) {
 
 // Undoes the latest order that the selected person was given.
 pub fn Orders.undo_order(edit self, edit drill: Drill) {
+  claim if (old drill.undos)[@selected] is :back_to(earlier) {
+    @refusal is none
+      and staff.has_resumed(drill.scene.team[@selected], earlier)
+      and drill.undos[@selected] is :already_undone
+  } else {
+    @refusal is not none and drill == old drill
+  }
+
+  // It leaves everybody else alone, and the clock, the gates, the cursor and any half-drawn loop.
+  claim drill.scene.team.without(@selected) == (old drill.scene.team).without(@selected)
+  claim drill.undos.without(@selected) == (old drill.undos).without(@selected)
+  claim drill.scene.second == old drill.scene.second
+  claim drill.padlocked == old drill.padlocked and drill.scene.closed == old drill.scene.closed
+  claim @cursor == old @cursor and @selected == old @selected and @stops == old @stops
+
   @refusal = none
   match drill.undos[@selected] {
     :no_order_yet => @refusal = :no_order_yet
@@ -163,7 +178,7 @@ fn nearest_gate(drill: Drill, from: Cell) -> Cell? {
   gates.min_by(gate => grid.distance_squared(from, gate))
 }
 
-// Nothing calls these two. They're here for their claims: an order has the same effect, and the
+// Nothing calls these three. They're here for their claims: an order has the same effect, and the
 // same refusal, wherever she is.
 pub fn confirm_hides_her(orders: Orders, edit a: Drill, edit b: Drill) -> ProofOnly<Bool> {
   proved require look_alike(a, b)
@@ -182,5 +197,15 @@ pub fn gate_hides_her(orders: Orders, edit a: Drill, edit b: Drill) -> ProofOnly
   var for_a = copy orders, for_b = copy orders
   for_a.use_gate(edit a)
   for_b.use_gate(edit b)
+  proof_only(for_a == for_b and look_alike(a, b))
+}
+
+pub fn undo_hides_her(orders: Orders, edit a: Drill, edit b: Drill) -> ProofOnly<Bool> {
+  proved require look_alike(a, b)
+  claim result
+
+  var for_a = copy orders, for_b = copy orders
+  for_a.undo_order(edit a)
+  for_b.undo_order(edit b)
   proof_only(for_a == for_b and look_alike(a, b))
 }

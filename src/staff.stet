@@ -79,9 +79,25 @@ pub fn Member.post(edit self, zoo: Zoo, post: Cell) {
   @lap = []
 }
 
+// Whether their route goes back to where they were `earlier` without a pause, and from there is
+// exactly what it was then.
+pub spec fn has_resumed(member: Member, earlier: Member) -> Bool {
+  back = member.ahead.size - earlier.ahead.size
+  back >= 0
+    and paths.is_leg(member.at, Stop { cell: earlier.at }, member.ahead[..back])
+    and member.ahead[back..] == earlier.ahead
+    and member.lap == earlier.lap
+}
+
 // Has them pick up the orders that they had `earlier`, from the point that they had reached. If
 // they've left it, they walk back first.
 pub fn Member.resume(edit self, zoo: Zoo, earlier: Member) {
+  claim has_resumed(self, earlier)
+  claim if @at == earlier.at and @role == earlier.role { self == earlier }
+  claim if keeps_to_paths(old self, zoo) and keeps_to_paths(earlier, zoo) {
+    keeps_to_paths(self, zoo)
+  }
+
   @ahead = paths.walk(zoo, @at, earlier.at) + earlier.ahead
   @lap = earlier.lap
 }
