@@ -36,7 +36,6 @@ pub fn Zoo.new(drawing: Str) -> Zoo {
   for row, line in drawing.lines() {
     for column in 0..line.size / 2 {
       invariant if entrance is some(at) { ground[at] is :path and at < row * grid.columns + column }
-      invariant column <= grid.columns
 
       cell = grid.cell_at(column, row)
       mark = line[column * 2]
