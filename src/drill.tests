@@ -189,6 +189,7 @@ test "after any orders, one that's undone in the same second makes no difference
   level: u8,
   orders: [Order; 4],
   stray: (u8, u8),
+  later: [Order; 3],
 ) {
   set_time_limit(120s)
   var plain = after_orders(seed, level, orders)
@@ -196,12 +197,18 @@ test "after any orders, one that's undone in the same second makes no difference
   who = stray.0 % plain.scene.team.size
   undone.send_astray(who, stray.1)
   undone.undo_order(who)
-  for _ in 0..8 {
-    plain.advance()
-    undone.advance()
+  for order in later {
+    for _ in 0..3 {
+      plain.advance()
+      undone.advance()
+    }
+
+    if order is :undo(_) { continue }  // The stray order has used up that person's one undo.
+    plain.give(order)
+    undone.give(order)
   }
 
-  expect undone.film == plain.film and undone.keeper == plain.keeper
+  expect undone.film == plain.film and undone.keeper == plain.keeper and undone.scene == plain.scene
 }
 
 // A plain model, from the owner's words: a double keeps the earlier orders, and is held still until
