@@ -46,6 +46,7 @@ off.
 
 - Everybody moves one cell a second. A patrol sees 3 cells in every direction. A lookout sees 6, but
   only 1 until they've reached their post and spent 3 seconds climbing a ladder.
+- A lookout whose order is undone has only what was left of their earlier climb, which may be none.
 - A patrol waits at a stop on every lap, and sees as usual while it does.
 - Hedges and pens block the view. Ponds and gates don't.
 - Each closed gate takes one of your padlocks. Staff have keys, and she doesn't.
@@ -77,10 +78,18 @@ off.
   away and is never a wall. A route ends at its post or first stop, and a lap passes every stop.
   Repeating a lookout's order changes nothing. That the way is the shortest, and how long a climb
   takes, are only tested.
-- **Waits.** A patrol's route takes its stops in order. It keeps moving until it first reaches the
-  next stop, and then stays for exactly that stop's wait. Changing a wait changes only the stop
-  under the cursor, keeps within 0 to 60, and is refused exactly when there's no stop there. That
-  she plans around waits, and how they're shown, are only tested.
+- **Waits.** The route that a patrol is sent on takes its stops in order. It keeps moving until it
+  first reaches the next stop, and then stays for exactly that stop's wait. Changing a wait changes
+  only the stop under the cursor, keeps within 0 to 60, and is refused exactly when there's no stop
+  there. That she plans around waits, and how they're shown, are only tested.
+- **Undo.** The chosen person goes back, without a pause, to where they were when their latest order
+  was given, and from there their route is exactly what it was then, waits and climb included. It's
+  refused, and leaves the drill as it was, exactly when they've had no order or it's already undone.
+  A lookout's repeated post doesn't count. It changes nobody else's orders or what they can undo,
+  nor the time, the gates, the cursor or a half-drawn loop. An order that's undone at once changes
+  only what can be undone, and that makes no difference to any second that follows, to her path or
+  to the film. That this still holds with other orders in between or afterward, and that the way
+  back is the shortest, are only tested.
 - **The look ahead.** If you send off any half-drawn loop and give no other order, each second of
   the drill has the same staff, gates, watched ground and stripes as the look ahead, until she's
   found. It ends at the first second that's 120 from now, is the end of the clock or has no stripes.
@@ -89,8 +98,8 @@ off.
   clock, and leaves the drill and your orders as they were. Its keys, the verdict's wording, and
   drawing the routes, the leaks and the chart are only tested.
 - **Nothing gives her away.** Two drills that differ only in where she is and what she knows start
-  alike, and stay alike until she's found in one. Enter and `g` have the same effect and the same
-  refusal in both, and their pages are drawn with the same characters and colors. The code that
+  alike, and stay alike until she's found in one. Enter, `g` and `u` have the same effect and the
+  same refusal in both, and their pages are drawn with the same characters and colors. The code that
   reads the keys, runs the clock and hands the page to the terminal is only tested.
 - **The replay.** It has the drill's own film, which is released only when the drill is over, and
   has her true place and the true scene for each second. Its slips are exactly those that NOTES.md
@@ -104,8 +113,8 @@ is put back.
 
 The proofs cover calls that return, and don't rule out a panic. A test looks for one with random
 keys on every screen. It's checked at run time that an order names a gateway, or somebody of the
-right role and a place that they can reach, and that she has somewhere to step when a gate closes on
-her.
+right role and a place that they can reach, that only an order that's there is undone, and that she
+has somewhere to step when a gate closes on her.
 
 ## The code
 In src/, `drill` holds the rules together, from `zoo`, `sight`, `staff`, `stripes`, `scene` and
