@@ -58,63 +58,59 @@ off.
   watched, so clearing every stripe always finds her. At first, all unwatched open ground is
   striped. Each second, the stripes become exactly the open, unwatched cells that are within a step
   of the last stripes. If she isn't found, the drill runs until the clock is out or you call it off.
-- **Sight.** A cell is watched in a second exactly when it's in somebody's range, and the line to
-  it finds a cell that's no hedge or pen in each column that it crosses (or each row, if it's
-  steep). Such a line could pass between two hedges that only touch at a corner. That no zoo lets
-  anybody see through such a gap is tested, for every pair of cells.
-- **The count.** The map that's handed to the screen has a stripe in the right half of exactly the
-  striped cells, and the count is the number of those. The left halves, and putting the map and the
-  count on the screen, are only tested.
-- **Her moves.** She moves at most one cell a second, and is never in a wall or a closed gate. Staff
-  whom she can't spot in a given second, at the distances in NOTES.md, make no difference to her
-  move or to what she remembers. She has notes on exactly those whom she has spotted, from her
-  latest sighting of each. Those whom she can spot never see her if she has an open step that none
-  of them would see. How well she plans beyond that one second is only tested.
+- **Sight.** Each second, a cell is watched exactly when it's in somebody's range, and no hedge or
+  pen blocks the straight line to it. That rule would allow a line between two hedges that only
+  touch at a corner. A test of every pair of cells shows that no zoo has such a view.
+- **The count.** The right half of a cell shows a stripe exactly when the cell is striped, and the
+  count is the number of those cells.
+- **Her moves.** She moves at most one cell a second, and is never in a wall or a closed gate. She
+  knows of the staff only what she has spotted, at the distances in NOTES.md. While she can't spot
+  somebody, she goes by her latest sighting, and what they're really doing makes no difference to
+  her. Those whom she can spot never see her if she has a step that would avoid them all. How well
+  she plans beyond that one second, waits included, is only tested.
 - **Gates.** Only gateways are closed, and never more than there are padlocks. A gate can always be
-  opened, and can be closed whenever a padlock is spare. On the map that's handed to the screen, a
-  gateway's right half is an X exactly when it's closed, unless a stripe or somebody's number is
-  there.
+  opened, and can be closed whenever a padlock is spare. Its right half shows an X exactly when it's
+  closed, unless a stripe or somebody's number covers that.
 - **The staff.** Each second they move on to the next cell of their route, which is at most a step
-  away and is never a wall. A route ends at its post or first stop, and a lap passes every stop.
-  Repeating a lookout's order changes nothing. That the way is the shortest, and how long a climb
-  takes, are only tested.
-- **Waits.** The route that a patrol is sent on takes its stops in order. It keeps moving until it
-  first reaches the next stop, and then stays for exactly that stop's wait. Changing a wait changes
-  only the stop under the cursor, keeps within 0 to 60, and is refused exactly when there's no stop
-  there. That she plans around waits, and how they're shown, are only tested.
-- **Undo.** The chosen person goes back, without a pause, to where they were when their latest order
-  was given, and from there their route is exactly what it was then, waits and climb included. It's
-  refused, and leaves the drill as it was, exactly when they've had no order or it's already undone.
-  A lookout's repeated post doesn't count. It changes nobody else's orders or what they can undo,
-  nor the time, the gates, the cursor or a half-drawn loop. An order that's undone at once changes
-  only what can be undone, and that makes no difference to any second that follows, to her path or
-  to the film. That this still holds with other orders in between or afterward, and that the way
-  back is the shortest, are only tested.
-- **The look ahead.** If you send off any half-drawn loop and give no other order, each second of
-  the drill has the same staff, gates, watched ground and stripes as the look ahead, until she's
-  found. It ends at the first second that's 120 from now, is the end of the clock or has no stripes.
-  Its leaks, its newly striped cells and its earliest second with the fewest stripes are exactly
-  those that NOTES.md defines. It's the same wherever she is. Opening and closing it pauses the
-  clock, and leaves the drill and your orders as they were. Its keys, the verdict's wording, and
-  drawing the routes, the leaks and the chart are only tested.
-- **Nothing gives her away.** Two drills that differ only in where she is and what she knows start
-  alike, and stay alike until she's found in one. Enter, `g` and `u` have the same effect and the
-  same refusal in both, and their pages are drawn with the same characters and colors. The code that
-  reads the keys, runs the clock and hands the page to the terminal is only tested.
-- **The replay.** It has the drill's own film, which is released only when the drill is over, and
-  has her true place and the true scene for each second. Its slips are exactly those that NOTES.md
-  defines, and "the moment" is the one with the fewest stripes. Its line of commentary says that she
-  never got through exactly when she was never unseen on ground that you had watched or gated
-  earlier. Drawing her, her trail and the slips, and the rest of its wording, are only tested.
+  away and is never a wall. A lookout's route leads to their post, and giving them the same post
+  again changes nothing. That they take the shortest way, and how long a climb takes, are only
+  tested.
+- **Waits.** A patrol takes its stops in order. It keeps moving until it first reaches the next
+  stop, and then stays for exactly that stop's wait. Changing a wait changes just one stop, keeps
+  within 0 to 60, and is refused exactly when there's no stop under the cursor. That it's this stop
+  that changes is only tested.
+- **Undo.** The chosen person walks back to where they were when their latest order was given. From
+  there, their route is exactly what it was then, waits and climb included. An undo is refused, and
+  changes nothing, exactly when they've had no order or it's already undone. A lookout's repeated
+  post isn't an order. An undo leaves everybody else alone, and the time, the gates, the cursor and
+  any half-drawn loop. If you undo an order at once, the drill, her path and the replay go as if you
+  had never given it, though you can't then undo the order before it. That this still holds if you
+  give other orders or use a gate, in between or afterward, is only tested.
+- **The look ahead.** If you send off any half-drawn loop and then leave the staff and gates alone,
+  each second of the drill has the same staff, gates, watched ground and stripes as the look ahead,
+  until she's found. Where it ends, its leaks, its newly striped cells and its second with the
+  fewest stripes are exactly as NOTES.md defines them. Opening and closing it pauses the clock, and
+  leaves the drill and your orders as they were.
+- **Nothing gives her away.** Until she's found, where she is makes no difference to the characters
+  and colors of the drill's page, to the look ahead, or to what Enter, `g` and `u` do or refuse.
+- **The replay.** It's available only when the drill is over, and has her true place and the true
+  scene for each second. Its slips are exactly those that NOTES.md defines, and "the moment" is the
+  one with the fewest stripes. It says that she never got through exactly when she was never unseen
+  on ground that you had watched or gated earlier.
 
-Also only tested: where the staff and their routes are drawn, the chart and its marks, that no text
-runs off the page, that each zoo is connected and can be swept clean in time, and that the terminal
-is put back.
+These proofs are about the rules, and mostly stop short of the keyboard and the screen. These parts
+are only tested:
+- **Keys:** that each does its job, such as that Enter posts the lookout at the cursor and `g` uses
+  the gate there. So are the pace of the clock and putting the terminal back.
+- **Drawing:** that the right map and count reach the screen, and that no text runs off the page. So
+  is all that isn't named above, such as the walls, staff, routes, waits, leaks, slips and charts,
+  her trail and the wording of the verdicts.
+- **The zoos:** that each is connected, and can be swept clean in time.
 
-The proofs cover calls that return, and don't rule out a panic. A test looks for one with random
-keys on every screen. It's checked at run time that an order names a gateway, or somebody of the
-right role and a place that they can reach, that only an order that's there is undone, and that she
-has somewhere to step when a gate closes on her.
+The proofs don't rule out a panic. A test looks for one with random keys on every screen. It's
+checked at run time that an order names a gateway, or somebody of the right role and a place that
+they can reach, that only an order that's there is undone, and that she has somewhere to step when a
+gate closes on her.
 
 ## The code
 In src/, `drill` holds the rules together, from `zoo`, `sight`, `staff`, `stripes`, `scene` and
