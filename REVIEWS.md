@@ -34,3 +34,38 @@ Each follows NOTES.md, but could cost a player a sweep. All are in Petting Corne
 4. **A lookout who walks back doesn't climb again** (the second open question). Post L3 at (14,10),
    and at 0:08 at (4,14). Press `u` at 0:18. L3 is on watch on arriving at 0:28, where a new post
    at (14,10) would take 3 seconds more. This one is in the player's favor.
+
+## 2027-01-06, a second review, at 710ad2e
+**No bug found.** This looked where the first didn't, again in the built program, on a terminal.
+
+- How well she plans: 180 random drills of up to 2:30 across the three zoos, with loops, waits,
+  posts and gates, against a separate model of what she knows. Each of her 25,837 steps kept her
+  unseen for as much of the next 40 seconds as any could, by what she knew. In 2,382 of them,
+  another step was worse. Her choice of hiding place wasn't judged.
+- In those replays: the red of ground that has just leaked back, the chart's bars and the number of
+  its `!` marks.
+- The cursor's runs with Shift and its jump with `g`, from every open cell and 30 walls of each zoo.
+- 30 runs of 150 random keys, sent in one burst, and again one at a time between resizes from 1 by
+  1 to 300 by 90. The last screens matched. Also pasted text, invalid UTF-8 and mouse clicks.
+- Putting the terminal back after `q`, Ctrl-C and four signals. A closed terminal, Ctrl-Z and `fg`,
+  pipes, bad arguments, and the next seed after `r` and `z`.
+
+### For the owner to decide
+Each follows README.md and NOTES.md, but could mislead a player or lose their work. The zoo, the
+seed and "the plan" are as above.
+
+5. **"The moment" can be a step inside a trap that she never leaves.** Give the plan without P1's
+   wait, with `--seed 6`, and run it. She evades the patrols for over four minutes, with 11 slips.
+   But "the moment" is a twelfth, at 4:33, when she's between the two patrols, no stripe leaks any
+   more, and the clean sweep is 7 seconds away. The plan itself finds her at 0:44, and says "Your
+   sweep let her through at 0:36", though she's then between the patrols and gets past neither.
+6. **The look ahead doesn't say that it's counting a loop that hasn't been sent.** Give the plan,
+   but leave out P2's last Enter. It shows P2 "on a loop", "Clean at 0:59" and "All this is if you
+   give no more orders". Go back and give none: P2 stays at the entrance, 53 cells are striped at
+   0:59, and she gets away.
+7. **One stray key loses work that `u` can't bring back.** In case 6, Esc twice from the look ahead
+   drops P2's five stops, and so does Tab in the drill. `q`, which is beside Tab, `1` and `2`, quits
+   in the middle of a drill with no question and no replay.
+8. **A drill can't be tried again with one change.** `r` drops every loop, wait and gate, and moves
+   on to the next seed. The seed is never shown, so without `--seed` there's no way to have her
+   repeat her choices.
