@@ -1087,3 +1087,43 @@ test "a lookout who passes over their post while walking back isn't said to be c
     expect player.glyphs_at(14, row) == ['L', '3'] and player.sees("L3 {activity}")
   }
 }
+
+// The owner's plan, which is the same sweep with the first patrol sent off before the second's loop
+// is drawn. It lacks only the Enter that would send that one off.
+fn drawing_plan(wait: Size = 10, seed: Int = 1) -> Player {
+  var player = Player(seed)
+  player.press_at([(8, 8), (14, 5), (20, 8)], "g")
+  player.press_at([(2, 12), (2, 4), (14, 2)], "\r")
+  player.press("+".repeat(wait))
+  player.press_at([(9, 8)], "\r\r2")
+  player.press_at([(26, 11), (21, 8), (26, 5), (14, 2), (19, 8)], "\r")
+  player
+}
+
+// Returns the two lines between the chart and the keys.
+fn Player.message(self) -> List<Text> { @screen.lines()[20..22].map(line => "{line.trim_end()}") }
+
+test "the look ahead says that a clean sweep counts a loop that isn't sent yet" {
+  var player = drawing_plan()
+  player.press("p")
+  expect player.message() == [
+    "Clean at 0:59 (P2's loop isn't sent yet)",
+    "3 leaks. All this is if you send off P2's new loop now, and she stays hidden.",
+  ]
+
+  player.press("p\rp")
+  expect player.message()
+    == ["Clean at 0:59", "3 leaks. All this is if you give no more orders, and she stays hidden."]
+}
+
+test "the look ahead names a stray half-drawn loop that spoils a sweep" {
+  var player = drawing_plan()
+  player.press("\r1")
+  player.press_at([(14, 11)], "\r\r\rup")
+  expect player.message()[0]
+    == "Not clean by 2:00. Fewest stripes: 43 at 0:55 (P1's loop isn't sent yet)"
+
+  player.press("p\x1b")
+  player.press("p")
+  expect player.message()[0] == "Clean at 0:59"
+}
