@@ -865,6 +865,16 @@ fn Player.press_drill_keys(edit self, choices: [u8]) {
   }
 }
 
+// Runs a copy of the drill with no more orders, and expects it to match until it's over.
+fn Player.check_drill_follows(self, look: LookAhead) {
+  var drill = @search().drill
+  for scene in look.scenes {
+    expect Frozen.of(drill.scene) == scene
+    if drill.outcome is not none { return }
+    drill.advance()
+  }
+}
+
 test "after any orders, the drill matches the look ahead until she's found" (
   seed: Int,
   level: u8,
@@ -882,12 +892,30 @@ test "after any orders, the drill matches the look ahead until she's found" (
     player.press_at([(grid.column_of(stop.cell), grid.row_of(stop.cell))], "\r")
   }
 
-  var drill = player.search().drill
-  for scene in look.scenes {
-    expect Frozen.of(drill.scene) == scene
-    if drill.outcome is not none { return }
-    drill.advance()
+  player.check_drill_follows(look)
+}
+
+test "after any orders, doing just what the look ahead says leads to what it shows" (
+  seed: Int,
+  level: u8,
+  choices: [u8; 25],
+) {
+  set_time_limit(120s)
+  var player = Player(seed, level % levels.all.size)
+  player.press_drill_keys(choices)
+  if not player.is_searching() { return }
+
+  player.press("p")
+  (look, said) = (player.look_ahead(), player.message()[1])
+  player.press("p")
+  if not said.contains("if you give no more orders") {
+    orders = player.search().orders
+    expect said.contains("if you send off P{orders.selected + 1}'s new loop now")
+    cell = orders.stops[0].cell
+    player.press_at([(grid.column_of(cell), grid.row_of(cell))], "\r")
   }
+
+  player.check_drill_follows(look)
 }
 
 test "after any orders, the look ahead is the same wherever she hides, and changes nothing" (
