@@ -30,6 +30,8 @@
 13. If you give an order and undo it in the same second, the drill and its replay go as if you had
     never given it, her path included.
 14. Undoing one person's order changes nobody else's orders.
+15. The look ahead says "if you give no more orders" only when giving none leads to just what it
+    shows, until she's found.
 
 ## Other rules
 The owner has settled these five:
@@ -86,6 +88,7 @@ Undoing an order:
 In the look ahead:
 - It shows what will happen if you give no further order and she stays hidden. Gates that are about
   to swing count. So does a half-drawn loop, as if it were sent off now, with no stop at the cursor.
+  Both the verdict and the sentence after the count of leaks then name its patrol.
 - It ends at the earliest of 120 seconds from now, the end of the clock and the first second with no
   stripes. Unless it ends clean, its verdict gives the fewest stripes and their earliest second,
   counting the present.

@@ -29,7 +29,7 @@ not. You win when any of your staff sees her.
 
 The look ahead shows up to two minutes of what will happen if you give no further order and she
 stays hidden, and says whether the zoo comes clean. A half-drawn loop counts, as if it were sent
-off.
+off now, and the page then says so and names its patrol.
 
 | Key | In the look ahead |
 |-|-|

@@ -1,5 +1,5 @@
-// What will happen if the player gives no further order and she stays hidden. It's worked out from
-// scenes alone, so the keeper isn't in it.
+// What will happen if the player sends off any half-drawn loop, gives no other order, and she stays
+// hidden. It's worked out from scenes alone, so the keeper isn't in it.
 import ./drill { Drill, look_alike }
 import ./grid { Cell, cell_count }
 import ./orders { Orders }
@@ -16,6 +16,8 @@ pub type LookAhead {
   pub readonly title: Text,
   pub readonly zoo: Zoo,
   pub readonly scenes: Scenes,
+  // The patrol whose half-drawn loop the scenes count as sent off, as a position in the team.
+  pub readonly unsent_patrol: Size?,
   // How many seconds ahead each run of leaks starts.
   pub readonly leaks: List<Size>,
   // How many seconds ahead the page is, which is a position in `scenes`.
@@ -27,7 +29,9 @@ pub type LookAhead {
   claim @showing < @scenes.size and not (@is_playing and @showing == @scenes.size - 1)
   claim @leaks == range_list(0, @scenes.size).filter(ahead => starts_leak(@scenes, ahead))
   // Watching it changes nothing about what will happen.
-  claim every method { @zoo == old @zoo and @scenes == old @scenes }
+  claim every method {
+    @zoo == old @zoo and @scenes == old @scenes and @unsent_patrol == old @unsent_patrol
+  }
 
 spec fn stripes_in(scene: Scene) -> Int { scene.striped.count_of(true) }
 
@@ -52,6 +56,13 @@ pub fn LookAhead.of(drill: Drill, orders: Orders) -> LookAhead {
 
   claim every i, scene in result.scenes { scene.second == drill.scene.second + i }
 
+  // Unless it names a patrol, it counts no order that hasn't been given.
+  claim if result.unsent_patrol is some(patrol) {
+    patrol == orders.selected and not orders.stops.is_empty()
+  } else {
+    result.scenes[0] == drill.scene and orders.stops.is_empty()
+  }
+
   // It ends at the first second that's 120 from now, is the end of the clock or has no stripes.
   claim every i, scene in result.scenes {
     (i == result.scenes.size - 1)
@@ -68,7 +79,8 @@ pub fn LookAhead.of(drill: Drill, orders: Orders) -> LookAhead {
     scenes.push(Frozen.of(scene))
   }
 
-  LookAhead { title: drill.level.name, zoo: drill.zoo, scenes, leaks: leaks(scenes) }
+  unsent_patrol: Size? = if orders.stops.is_empty() { none } else { orders.selected }
+  LookAhead { title: drill.level.name, zoo: drill.zoo, scenes, unsent_patrol, leaks: leaks(scenes) }
 }
 
 pub fn newly_striped(scenes: Scenes, ahead: Size) -> List<Cell> {
@@ -151,8 +163,9 @@ pub proof fn look_hides_her(a: Drill, b: Drill, orders: Orders) {
   }
 }
 
-// Nothing calls this. It's here for its claim: if the player looks ahead, sends off any half-drawn
-// loop from one of its stops and runs the drill, each second is as it was shown until she's found.
+// Nothing calls this. It's here for its claim: if the player looks ahead, sends off any patrol that
+// it names from one of its stops and runs the drill, each second is as it was shown until she's
+// found.
 pub fn drill_follows_look(
   edit drill: Drill,
   looking: Orders,
@@ -165,7 +178,7 @@ pub fn drill_follows_look(
   claim result
 
   look = LookAhead.of(drill, looking)
-  if not sending.stops.is_empty() { sending.confirm(edit drill) }
+  if look.unsent_patrol == sending.selected { sending.confirm(edit drill) }
 
   last = min(seconds, look.length())
   for ahead in 0..last {

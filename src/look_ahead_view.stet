@@ -82,8 +82,14 @@ fn marks(look: LookAhead) -> Map<Cell, Mark> {
 fn verdict(look: LookAhead) -> Text {
   cleanest = look.cleanest()
   (fewest, time) = (look.scenes[cleanest].striped_count(), clock(look, cleanest))
-  if fewest == 0 { return "Clean at {time}" }
-  "Not clean by {clock(look, look.length())}. Fewest stripes: {fewest} at {time}"
+  caveat: Text = if look.unsent_patrol is some(index) {
+    " (P{index + 1}'s loop isn't sent yet)"
+  } else {
+    ""
+  }
+
+  if fewest == 0 { return "Clean at {time}{caveat}" }
+  "Not clean by {clock(look, look.length())}. Fewest stripes: {fewest} at {time}{caveat}"
 }
 
 fn commentary(look: LookAhead) -> Text {
@@ -94,5 +100,11 @@ fn commentary(look: LookAhead) -> Text {
     look.leaks.size.with_noun("leak", "leaks")
   }
 
-  "{count}. All this is if you give no more orders, and she stays hidden."
+  condition: Text = if look.unsent_patrol is some(index) {
+    "send off P{index + 1}'s new loop now"
+  } else {
+    "give no more orders"
+  }
+
+  "{count}. All this is if you {condition}, and she stays hidden."
 }

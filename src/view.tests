@@ -963,6 +963,9 @@ test "nothing runs off the page in the look ahead, even with the longest times" 
 
   clock = page.clock(seconds)
   expect player.sees("Look ahead {clock} of {clock}")
+
+  player.press_and_check_margins("p\rp")
+  expect player.sees("isn't sent yet") and player.sees("if you send off")
 }
 
 // Sends the first patrol round (14,13) with a wait of 2, (14,11) and (14,15).
