@@ -1158,3 +1158,49 @@ test "the look ahead names a stray half-drawn loop that spoils a sweep" {
   player.press("p")
   expect player.message()[0] == "Clean at 0:59"
 }
+
+// Gives the owner's plan, and runs it for this many seconds.
+fn after_plan(seconds: Size, wait: Size = 10, seed: Int = 1) -> Player {
+  var player = drawing_plan(wait, seed)
+  player.press("\r" + ".".repeat(seconds))
+  player
+}
+
+test "a slip just before she's found isn't the moment, though n goes to it" {
+  set_time_limit(120s)
+  var player = after_plan(280, wait: 0, seed: 6)
+  expect player.sees("A CLEAN SWEEP! You found her at 4:40")
+  expect player.message()[1] == "Your sweep let her through at 3:46. Press m to see that moment."
+  player.press("m")
+  expect player.sees("Replay 3:46 of") and player.sees("THE MOMENT:")
+  player.press("n")
+  expect player.sees("Replay 4:33 of") and player.sees("A slip:")
+}
+
+test "if her only slip was just before she's found, there's no moment" {
+  var player = after_plan(44)
+  expect player.sees("FOUND HER at 0:44")
+  expect player.message()[1]
+    == "She slipped onto searched ground at 0:36, but you found her soon after."
+  expect player.screen.lines()[grid.rows + 2].contains("!")
+
+  before = copy player.app
+  player.press("m")
+  expect player.app == before
+  player.press("n")
+  expect player.sees("Replay 0:36 of") and player.sees("A slip:")
+  player.press(home + " ")
+  player.wait(6s)
+  expect player.sees("Replay 0:44 of")
+}
+
+test "every slip counts if she got away, and an earlier one counts if she's found" {
+  var called_off = after_plan(40)
+  called_off.press("X")
+  expect called_off.sees("Your sweep let her through at 0:36.")
+
+  found = after_plan(44, seed: 2)
+  expect found.sees("FOUND HER at 0:44")
+  expect found.replay().slips.map(slip => slip.second) == [25, 36]
+  expect found.sees("Your sweep let her through at 0:25.")
+}
