@@ -15,14 +15,26 @@ pub type Replay {
 }
   claim @second < @film.size and not (@is_playing and @second == @film.size - 1)
   claim film.is_lawful(@film, @zoo)
-  // It has a moment to show exactly when she got through, and that's the worst of her real slips.
-  claim (@worst_slip is not none) == film.got_through(@film)
-  claim if @worst_slip is some(worst) { film.is_worst(worst, @slips, @film) }
+  // It has slips to show exactly when she got through, and they're real.
+  claim @slips.is_empty() == not film.got_through(@film)
   claim every slip in @slips { film.is_real(slip, @film) }
+  // The moment is the worst of those that can be, and there's none only if none can be.
+  claim if @worst_slip is some(worst) {
+    film.is_worst(worst, @slips.filter(slip => can_be_moment(slip, @film, @outcome)), @film)
+  } else {
+    not @slips.any(slip => can_be_moment(slip, @film, @outcome))
+  }
+  // However it's chosen, the moment is a slip that she really made.
+  claim if @worst_slip is some(worst) { @slips.has(worst) and film.is_real(worst, @film) }
   // Watching it changes only the second that's showing, and whether it's playing.
   claim every method {
     self == Replay { ..old self, second: @second, is_playing: @is_playing }
   }
+
+// The time is written out as README.md has it, so that a mistake in the code's is noticed.
+spec fn can_be_moment(slip: Slip, shots: Film, outcome: Outcome) -> Bool {
+  not (outcome is :found and shots.size - 1 <= slip.second + 10)
+}
 
 // Returns none until the drill is over. The replay opens at the end, with her whole path showing.
 pub fn Replay.of(drill: Drill) -> Replay? {
