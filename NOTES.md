@@ -17,8 +17,8 @@
 5. A patrol that she hasn't seen makes no difference to her route. The staff whom she can spot
    never see her while she has a step that would avoid them all.
 6. Nothing on the screen gives her away until the drill is over.
-7. The replay shows the path that she really took, and a moment at which she really got through.
-   It says that she never got through only if she didn't.
+7. The replay shows the path that she really took. The moment is always a slip that she really made,
+   and the replay says that she never got through only if she didn't.
 8. Only gateways are closed, and never more of them than there are padlocks.
 9. The staff move one cell a second along their routes, except while they wait or climb, and are
    never in a wall.
@@ -41,7 +41,7 @@ The owner has settled these five:
   orders, unless that would let somebody in her sight see her in the next second.
 - A drill ends when somebody sees her, when the clock runs out or when you call it off with `X`.
 - A run of crossings is judged by its start. "The moment" is the slip at which the fewest cells were
-  striped.
+  striped, leaving out one that comes 10 seconds or less before she's found.
 - In a look ahead, a leak that's already under way counts from the next second.
 
 In the drill and the replay:

@@ -44,6 +44,11 @@ off now, and the page then says so and names its patrol.
 | `m`, `n` | Go to that moment, or to the next time that she slipped through. |
 | `r`, `z` | Drill again, or choose another zoo. |
 
+"The moment" is the slip at which the fewest cells were striped, but a slip can't be the moment if
+she's found 10 seconds or less after it. If that leaves none, there's no moment: `m` does nothing,
+and playing runs to the end. If she got away, every slip counts. The rule goes by time alone, so a
+step inside a trap that closes more slowly can still be the moment.
+
 - Everybody moves one cell a second. A patrol sees 3 cells in every direction. A lookout sees 6, but
   only 1 until they've reached their post and spent 3 seconds climbing a ladder.
 - A lookout whose order is undone has only what was left of their earlier climb, which may be none.
@@ -94,9 +99,11 @@ off now, and the page then says so and names its patrol.
 - **Nothing gives her away.** Until she's found, where she is makes no difference to the characters
   and colors of the drill's page, to the look ahead, or to what Enter, `g` and `u` do or refuse.
 - **The replay.** It's available only when the drill is over, and has her true place and the true
-  scene for each second. Its slips are exactly those that NOTES.md defines, and "the moment" is the
-  one with the fewest stripes. It says that she never got through exactly when she was never unseen
-  on ground that you had watched or gated earlier.
+  scene for each second. Its slips are exactly those that NOTES.md defines. "The moment" is a slip
+  that she really made: the one with the fewest stripes, leaving out any that comes 10 seconds or
+  less before she's found. There's no moment only if that leaves none. The replay says that she
+  never got through exactly when she was never unseen on ground that you had watched or gated
+  earlier.
 
 These proofs are about the rules, and mostly stop short of the keyboard and the screen. These parts
 are only tested:

@@ -3,12 +3,16 @@ import ./drill { Drill, Outcome }
 import ./film { Film, Slip }
 import ./zoo { Zoo }
 
+// A slip can't be the moment if she's found within this long, since the sweep was closing on her.
+const trap_seconds = 10
+
 pub type Replay {
   pub readonly title: Text,
   pub readonly zoo: Zoo,
   pub readonly outcome: Outcome,
   pub readonly film: Film,
   pub readonly slips: List<Slip>,
+  // This is "the moment". There may be slips and yet no moment.
   pub readonly worst_slip: Slip?,
   pub readonly second: Size,
   pub readonly is_playing: Bool = false,
@@ -49,14 +53,16 @@ pub fn Replay.of(drill: Drill) -> Replay? {
   outcome = try drill.outcome
   shots = try drill.released_film()
   slips = film.slips(shots)
+  end = shots.size - 1
+  lasting = slips.filter(slip => outcome is not :found or end - slip.second > trap_seconds)
   Replay {
     title: drill.level.name,
     zoo: drill.zoo,
     outcome,
     film: shots,
     slips,
-    worst_slip: film.worst_slip(shots, slips),
-    second: shots.size - 1,
+    worst_slip: film.worst_slip(shots, lasting),
+    second: end,
   }
 }
 

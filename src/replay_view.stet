@@ -114,8 +114,12 @@ fn commentary(replay: Replay) -> Text {
   claim (result == no_slips) == not film.got_through(replay.film)
 
   if replay.current_slip() is some(slip) { return describe(slip, replay) }
-  worst = replay.worst_slip else return no_slips
-  "Your sweep let her through at {page.clock(worst.second)}. Press m to see that moment."
+  if replay.worst_slip is some(worst) {
+    return "Your sweep let her through at {page.clock(worst.second)}. Press m to see that moment."
+  }
+
+  last = replay.slips.last() else return no_slips
+  "She slipped onto searched ground at {page.clock(last.second)}, but you found her soon after."
 }
 
 fn describe(slip: Slip, replay: Replay) -> Text {
