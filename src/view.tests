@@ -1204,3 +1204,21 @@ test "every slip counts if she got away, and an earlier one counts if she's foun
   expect found.replay().slips.map(slip => slip.second) == [25, 36]
   expect found.sees("Your sweep let her through at 0:25.")
 }
+
+const send_or_drop = "Send this loop off with Enter on a stop, or drop it with Esc."
+
+test "while a loop is half drawn, choosing anybody else is refused" {
+  var player = drawing_plan()
+  player.press(each("\t", "1", "3"))
+  expect player.message() == [send_or_drop, ""] and player.sees("P2 standing <")
+  expect player.search().orders.stops.size == 5
+  player.press("\r\t")
+  expect player.sees("L3 on watch <") and player.sees("P2 on a loop")
+}
+
+test "choosing the patrol whose loop is half drawn isn't refused, and keeps its stops" {
+  var player = drawing_plan()
+  before = copy player.app
+  player.press(each("2", "\t2"))
+  expect player.app == before and not player.sees(send_or_drop)
+}
