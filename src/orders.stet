@@ -23,6 +23,12 @@ pub type Orders {
   // Why the last order was refused, until the player does something else.
   pub readonly refusal: Refusal? = none,
 }
+  // A stop goes only when the player takes it back, drops the loop or sends it off.
+  claim every method except [undo_stop, cancel, confirm] {
+    @stops.size == old @stops.size and every i, stop in old @stops { @stops[i].cell == stop.cell }
+  }
+  // A half-drawn loop never passes to somebody else.
+  claim every method { (old @stops).is_empty() or @selected == old @selected }
 
 pub fn Orders.new(drill: Drill) -> Orders { Orders { cursor: drill.zoo.entrance } }
 
