@@ -32,6 +32,7 @@
 14. Undoing one person's order changes nobody else's orders.
 15. The look ahead says "if you give no more orders" only when giving none leads to just what it
     shows, until she's found.
+16. Choosing somebody never drops a stop.
 
 ## Other rules
 The owner has settled these five:
@@ -56,7 +57,7 @@ In the drill and the replay:
 - She starts on a striped cell, more often far from the entrance, and picks a new hiding place every
   45 seconds. She plans 40 seconds ahead, and takes the gates to stay as they are.
 - Staff start at the entrance, and take the shortest way between stops. A patrol with one stop
-  stands there. Choosing somebody else drops a loop that's half drawn.
+  stands there.
 - A wait is from 0 to 60 seconds, and goes with its stop if that's taken back. A patrol that reaches
   a stop at second T with a wait of N is there through T+N, on every lap. Passing over the cell on
   the way to another stop causes no wait. A patrol that's sent off while on its first stop has

@@ -17,7 +17,7 @@ not. You win when any of your staff sees her.
 | Key | In the drill |
 |-|-|
 | Arrows or `h` `j` `k` `l` | Move the cursor. With Shift, it runs to the next corner, side path or gate. |
-| `1` to `4`, or Tab | Choose a patrol or a lookout. |
+| `1` to `4`, or Tab | Choose a patrol or a lookout. While a loop is half drawn, you have to send it off or drop it before you can choose anybody else. |
 | Enter | Post the lookout here, or add a stop to the patrol's loop. Enter again on any stop sends the patrol off. |
 | `+` or `=`, `-` | Add or take off a second of waiting, up to 60, at the stop under the cursor. A stop with a wait is a `W`. |
 | Backspace, Esc | Take back a stop, or drop the loop that you're drawing. |
@@ -84,6 +84,8 @@ step inside a trap that closes more slowly can still be the moment.
   stop, and then stays for exactly that stop's wait. Changing a wait changes just one stop, keeps
   within 0 to 60, and is refused exactly when there's no stop under the cursor. That it's this stop
   that changes is only tested.
+- **Choosing somebody** never drops a stop, or hands a half-drawn loop to somebody else. It's refused
+  exactly when a loop is half drawn and you choose anybody but its patrol.
 - **Undo.** The chosen person walks back to where they were when their latest order was given. From
   there, their route is exactly what it was then, waits and climb included. An undo is refused, and
   changes nothing, exactly when they've had no order or it's already undone. A lookout's repeated

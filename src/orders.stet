@@ -13,6 +13,7 @@ pub table Refusal | message: Str {
   not_a_patrol    | "A lookout has no stops to wait at. Choose a patrol, and draw a loop."
   no_order_yet    | "There's no order to undo. This person hasn't had one in this drill."
   already_undone  | "There's no order to undo. This person's latest is already undone."
+  loop_not_sent   | "Send this loop off with Enter on a stop, or drop it with Esc."
 }
 
 pub type Orders {
@@ -64,10 +65,17 @@ fn is_open_at(zoo: Zoo, from: Cell, across: Int, down: Int) -> Bool {
   grid.offset(from, across, down) is some(cell) and not zoo.is_wall(cell)
 }
 
-// Choosing somebody else drops a loop that's half drawn.
+// Nobody else can be chosen while a loop is half drawn.
 pub fn Orders.select(edit self, member: Size) {
-  if member != @selected { @cancel() }
-  @selected = member
+  claim (@refusal is none) == (@selected == member)
+  claim if @stops.is_empty() { @selected == member }
+
+  if member != @selected and not @stops.is_empty() {
+    @refusal = :loop_not_sent
+  } else {
+    @refusal = none
+    @selected = member
+  }
 }
 
 pub fn Orders.cancel(edit self) {

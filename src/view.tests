@@ -166,11 +166,11 @@ test "Enter adds stops, and sends the patrol off when it's pressed on one again"
   expect player.search().drill.scene.team[0].lap == [13, 12, 13, 14].map(row => cell_at(14, row))
 }
 
-test "Backspace takes back a stop, and Esc or choosing somebody else drops the loop" {
+test "Backspace takes back a stop, and Esc drops the loop" {
   var player = Player()
   player.press("k\rk\r\x7f")
   expect player.search().orders.stops == stops_at([cell_at(14, 14)])
-  player.press(each("\x1b", "2", "\t"))
+  player.press("\x1b")
   expect player.search().orders.stops.is_empty()
 }
 
@@ -281,7 +281,7 @@ test "off a stop, or for a lookout, the keys for a wait change nothing and say w
     ("", "Only a stop can have a wait"),
     ("k\r++k", "Only a stop can have a wait"),
     ("k\r++k\r\r", "Only a stop can have a wait"),
-    ("k\r3", "A lookout has no stops"),
+    ("k\r\r3", "A lookout has no stops"),
   )
   var player = Player()
   player.press(keys)
@@ -307,7 +307,7 @@ test "a stop with a wait is a W, even on stripes or a gate, and the cursor shows
 // These give orders and run the clock, and don't call the drill off.
 const drill_keys = [
   "h", "j", "k", "l", "K", "H", "L", "J", "\r", "\r\r", "\t", "g", "gg", "\x7f", ".", ".....",
-  "\r+++", "-", "u",
+  "\r+++", "-", "u", "\x1b",
 ]
 
 test "whatever is pressed, the count is the number of striped cells on the screen" (
@@ -318,7 +318,7 @@ test "whatever is pressed, the count is the number of striped cells on the scree
   set_time_limit(120s)
   keys = [
     "h", "j", "k", "l", "K", "H", "L", "\r", "\r\r", "\t", "g", "gg", "\x7f", ".", ".....", "X",
-    "m", "\r+++", "-", "p", "u",
+    "m", "\r+++", "-", "p", "u", "\x1b",
   ]
   var player = Player(seed, level % levels.all.size)
   for choice in choices {
