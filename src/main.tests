@@ -26,6 +26,13 @@ test "q quits from the look ahead" {
   expect main() == 0 and Stdout.out.contains("Fewest")
 }
 
+test "one q doesn't end a drill or its look ahead, and Ctrl-C does, even at the question" {
+  run_as_written()
+  Stdin.after(1s, each("\rq", "\rpq"))
+  Stdin.after(2s, "\x03")
+  expect main() == 130
+}
+
 test "Ctrl-C isn't a success" {
   run_as_written()
   Stdin.after(1s, "\x03")

@@ -1222,3 +1222,40 @@ test "choosing the patrol whose loop is half drawn isn't refused, and keeps its 
   player.press(each("2", "\t2"))
   expect player.app == before and not player.sees(send_or_drop)
 }
+
+const quit_question = "Press q again to quit, or any other key to stay."
+
+test "q pauses the drill or its look ahead and asks, and only a second q quits" {
+  var player = drawing_plan()
+  player.press(" q")
+  player.wait(1s)
+  expect not player.session.has_quit() and player.message() == [quit_question, ""]
+  expect player.sees("0:00 of 8:00 PAUSED")
+
+  player.press("\x1b")
+  player.wait(1s)
+  expect not player.sees(quit_question) and player.sees("0:00 of 8:00 PAUSED")
+  expect player.search().orders.stops.size == 5
+
+  player.press("p q")
+  player.wait(1s)
+  expect not player.session.has_quit() and player.message() == [quit_question, ""]
+  expect player.sees("Look ahead 0:00 of")
+  player.press("q")
+  expect player.session.has_quit()
+}
+
+test "q quits at once in the list of zoos and the replay" {
+  var player = Player.at_menu()
+  player.press(each("", "\rX", "\rXz") + "q")
+  expect player.session.has_quit()
+}
+
+test "q quits at once in a terminal that's too small, whether or not it has asked" {
+  var player = Player()
+  player.press(each("", "p") + each("", "q"))
+  expect not player.session.has_quit()
+  player.session.resize(each((79, 24), (80, 23), (1, 1), (0, 0)))
+  player.press("q")
+  expect player.session.has_quit()
+}
