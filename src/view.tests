@@ -1,10 +1,12 @@
 // A Session runs the view with no terminal.
 import extra/tui
 import ./board
+import ./drill { Drill }
 import ./grid { Cell, cell_at }
 import ./helpers { stops_at }
 import ./levels
 import ./look_ahead { LookAhead }
+import ./paths { Stop }
 import ./replay { Replay }
 import ./scene { Scene }
 import ./search { Search }
@@ -1258,4 +1260,53 @@ test "q quits at once in a terminal that's too small, whether or not it has aske
   player.session.resize(each((79, 24), (80, 23), (1, 1), (0, 0)))
   player.press("q")
   expect player.session.has_quit()
+}
+
+fn Player.send(edit self, event: tui.Event) {
+  @session.send_event(event)
+  @look()
+}
+
+// Returns what a player would be sorry to lose, in a drill or its look ahead.
+fn Player.work(self) -> (Drill, List<Stop>, Size, Cell, Bool, Size?) {
+  (search, showing): (Search, Size?) = match @app.screen {
+    :searching(current) => (current, none)
+    :looking_ahead(kept, look) => (kept, some(look.showing))
+    else => panic("no drill is under way")
+  }
+
+  orders = search.orders
+  (search.drill, orders.stops, orders.selected, orders.cursor, search.is_fast, showing)
+}
+
+test "in any drill or look ahead, no one key quits, and any other key after q only stays" (
+  seed: Int,
+  level: u8,
+  choices: [u8; 8],
+  is_looking: Bool,
+  is_running: Bool,
+  pick: u8,
+) {
+  set_time_limit(120s)
+  var player = Player(seed, level % levels.all.size)
+  player.press_drill_keys(choices)
+  if not player.is_searching() { return }
+  if is_looking { player.press("p") }
+  if is_running { player.press(" ") }
+
+  keys = player.session.active_events()
+    + [:key(:char('Q'), :plain), :key(:char('q'), :alt), :key(:function(1), :plain)]
+  key = keys[pick % keys.size]
+  var strayed = copy player
+  strayed.send(key)
+  expect not strayed.session.has_quit()
+
+  work = player.work()
+  player.press("q")
+  expect not player.session.has_quit() and player.sees(quit_question)
+  player.send(key)
+  expect player.session.has_quit() == (key is :key(:char('q'), :plain))
+  if player.session.has_quit() { return }
+  player.wait(500ms)
+  expect player.work() == work and not player.sees(quit_question)
 }
