@@ -73,6 +73,9 @@ In the drill and the replay:
 - Ctrl-H counts as Backspace.
 - A second of the drill takes 0.4 seconds, or 0.1 at the fast speed.
 - In a terminal that's smaller than 80 by 24, the map is hidden and the clock waits.
+- The question that `q` asks takes the place of the hint, or of the look ahead's two lines. Ctrl-Z
+  and Ctrl-L count as other keys, and only take it away. A paste, a click or a resize leaves it, as
+  does a key while the terminal is too small to show it.
 - Each drill after the first uses the next seed. Nothing is saved.
 
 Undoing an order:

@@ -27,6 +27,10 @@ not. You win when any of your staff sees her.
 | `p` | Pause, and look ahead. |
 | `X`, `q` | Call off the drill and see the replay, or quit. |
 
+In a drill or its look ahead, `q` pauses and asks, and a second `q` quits. Any other key only takes
+the question away, and leaves things paused. `q` quits at once in the list of zoos, the replay and a
+terminal that's too small, and Ctrl-C always does.
+
 The look ahead shows up to two minutes of what will happen if you give no further order and she
 stays hidden, and says whether the zoo comes clean. A half-drawn loop counts, as if it were sent
 off now, and the page then says so and names its patrol.
@@ -110,7 +114,8 @@ step inside a trap that closes more slowly can still be the moment.
 These proofs are about the rules, and mostly stop short of the keyboard and the screen. These parts
 are only tested:
 - **Keys:** that each does its job, such as that Enter posts the lookout at the cursor and `g` uses
-  the gate there. So are the pace of the clock and putting the terminal back.
+  the gate there. So are the question before quitting, the pace of the clock and putting the
+  terminal back.
 - **Drawing:** that the right map and count reach the screen, and that no text runs off the page. So
   is all that isn't named above, such as the walls, staff, routes, waits, leaks, slips and charts,
   her trail and the wording of the verdicts.

@@ -14,6 +14,8 @@ pub type App {
   pub screen: Screen = :choosing_zoo,
   // A position in `levels.all`.
   pub level: Size = 0,
+  // Whether a drill or its look ahead is paused, and waiting for a second q.
+  pub readonly is_asking_to_quit: Bool = false,
   // It changes for each drill, so that she hides somewhere new.
   seed: Int,
 }
@@ -47,6 +49,17 @@ pub fn App.close_look_ahead(edit self) {
 
   if @screen is :looking_ahead(search, _) { @screen = :searching(search) }
 }
+
+// Whether quitting now would lose a drill.
+pub fn App.is_in_drill(self) -> Bool { @screen is :searching(_) | :looking_ahead(_, _) }
+
+pub fn App.ask_to_quit(edit self) {
+  if edit @screen is :searching(search) { search.pause() }
+  if edit @screen is :looking_ahead(_, look) { look.pause() }
+  @is_asking_to_quit = true
+}
+
+pub fn App.stay(edit self) { @is_asking_to_quit = false }
 
 pub fn App.replay_if_over(edit self) {
   claim if old @screen is :searching(current) {

@@ -139,6 +139,8 @@ pub fn LookAhead.seek_next_leak(edit self) {
   if next is some(ahead) { @seek(ahead) } else { @has_sought_in_vain = true }
 }
 
+pub fn LookAhead.pause(edit self) { @is_playing = false }
+
 // At the end, playing starts again from the present.
 pub fn LookAhead.toggle_play(edit self) {
   @has_sought_in_vain = false

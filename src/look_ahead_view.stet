@@ -19,19 +19,19 @@ const legend = [
   ("XX", board.closed_style, "closed gate"),
 ]
 
-pub fn show(edit look: LookAhead) {
+pub fn show(edit look: LookAhead, is_asking_to_quit: Bool) {
   if timeline.sought(look.showing, look.length()) is some(ahead) { look.seek(ahead) }
   if ui.is_pressed(:char('n')) { look.seek_next_leak() }
   if ui.is_pressed(:char(' ')) { look.toggle_play() }
   if look.is_playing and ui.every("look ahead", timeline.beat) { look.advance() }
 
-  page.show((edit frame) => draw(edit frame, look))
+  page.show((edit frame) => draw(edit frame, look, is_asking_to_quit))
 }
 
 // Returns what the drill's clock will read this many seconds ahead.
 fn clock(look: LookAhead, ahead: Size) -> Text { page.clock(look.scenes[ahead].second) }
 
-fn draw(edit frame: Frame, look: LookAhead) {
+fn draw(edit frame: Frame, look: LookAhead, is_asking_to_quit: Bool) {
   scene = look.scenes[look.showing]
   status = "Look ahead {clock(look, look.showing)} of {clock(look, look.length())}"
   page.draw_title(edit frame, look.title, status)
@@ -44,7 +44,12 @@ fn draw(edit frame: Frame, look: LookAhead) {
 
   page.draw_legend(edit frame, legend)
   draw_timeline(edit frame, look)
-  page.draw_message(edit frame, [verdict(look), commentary(look)])
+  if is_asking_to_quit {
+    page.draw_quit_question(edit frame)
+  } else {
+    page.draw_message(edit frame, [verdict(look), commentary(look)])
+  }
+
   page.draw_keys(edit frame, 0, [
     ("Space", "play/pause"),
     ("Left Right", "seek (Shift: far)"),

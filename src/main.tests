@@ -10,19 +10,19 @@ with Env = FakeEnv.new(),
   Stdout, Console = FakeStdout.new(),
   Terminal = FakeTerminal.new()
 
-test "q quits, and the terminal is put back" {
+test "q twice quits a drill, and the terminal is put back" {
   // If the q were lost, the program would rightly keep running.
   run_as_written()
   Stdin.after(1s, "\r")
-  Stdin.after(2s, "q")
+  Stdin.after(2s, "qq")
   expect main() == 0 and Terminal.mode is :normal
   expect Stdout.out.contains("GOATS")
 }
 
-test "q quits from the look ahead" {
+test "q twice quits from the look ahead" {
   run_as_written()
   Stdin.after(1s, "\rp")
-  Stdin.after(2s, "q")
+  Stdin.after(2s, "qq")
   expect main() == 0 and Stdout.out.contains("Fewest")
 }
 

@@ -75,6 +75,10 @@ pub fn draw_message(edit frame: Frame, lines: [Text], style: Style = plain) {
   for row, line in lines { frame.put(0, message_top + row, line, style) }
 }
 
+pub fn draw_quit_question(edit frame: Frame) {
+  draw_message(edit frame, ["Press q again to quit, or any other key to stay."], bold)
+}
+
 // Draws one of the two lines of help, from pairs of a key and what it does.
 pub fn draw_keys(edit frame: Frame, line: Int, keys: [(Str, Str)]) {
   frame.put(0, keys_top + line, "", plain)

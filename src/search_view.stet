@@ -29,7 +29,7 @@ const legend = [
   ("XX", board.closed_style, "closed gate"),
 ]
 
-pub fn show(edit search: Search) {
+pub fn show(edit search: Search, is_asking_to_quit: Bool) {
   handle_order_keys(edit search.orders, edit search.drill)
   if ui.is_pressed(:char(' ')) { search.toggle_pause() }
   if ui.is_pressed(:char('f')) { search.toggle_speed() }
@@ -37,7 +37,7 @@ pub fn show(edit search: Search) {
   if ui.is_pressed(:char('X')) { search.drill.call_off() }
   if not search.is_paused and ui.every("second", search.beat()) { search.advance() }
 
-  page.show((edit frame) => draw(edit frame, search))
+  page.show((edit frame) => draw(edit frame, search, is_asking_to_quit))
 }
 
 fn handle_order_keys(edit orders: Orders, edit drill: Drill) {
@@ -67,7 +67,7 @@ fn handle_order_keys(edit orders: Orders, edit drill: Drill) {
 }
 
 // Its helpers are handed parts of the drill, and never the whole, which has the keeper in it.
-fn draw(edit frame: Frame, search: Search) {
+fn draw(edit frame: Frame, search: Search, is_asking_to_quit: Bool) {
   drill = search.drill
   pace = if search.is_paused { "PAUSED" } else if search.is_fast { "FAST" } else { "" }
   clock = "{page.clock(drill.scene.second)} of {page.clock(drill.level.seconds)} {pace}"
@@ -82,7 +82,9 @@ fn draw(edit frame: Frame, search: Search) {
   seconds = timeline.seconds(drill.level.seconds, drill.scene.second)
   timeline.draw(edit frame, seconds.map(second => drill.striped_count_at(second)))
 
-  if search.orders.refusal is some(refusal) {
+  if is_asking_to_quit {
+    page.draw_quit_question(edit frame)
+  } else if search.orders.refusal is some(refusal) {
     page.draw_message(edit frame, [refusal.message], Style { color: :red, bold: true })
   } else {
     page.draw_message(edit frame, hint(search.orders, drill.scene))
@@ -154,13 +156,18 @@ fn hint(orders: Orders, scene: Scene) -> List<Text> {
 
 // Nothing calls this. It's here for its claim: every character and color of the page is the same
 // wherever she is.
-pub fn page_hides_her(blank: Frame, a: Search, b: Search) -> ProofOnly<Bool> {
+pub fn page_hides_her(
+  blank: Frame,
+  a: Search,
+  b: Search,
+  is_asking_to_quit: Bool,
+) -> ProofOnly<Bool> {
   proved require drill.look_alike(a.drill, b.drill)
   proved require a.orders == b.orders and a.is_paused == b.is_paused and a.is_fast == b.is_fast
   claim result
 
   var page_a = copy blank, page_b = copy blank
-  draw(edit page_a, a)
-  draw(edit page_b, b)
+  draw(edit page_a, a, is_asking_to_quit)
+  draw(edit page_b, b, is_asking_to_quit)
   proof_only(identical(page_a, page_b))
 }

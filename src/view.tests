@@ -1310,3 +1310,14 @@ test "in any drill or look ahead, no one key quits, and any other key after q on
   player.wait(500ms)
   expect player.work() == work and not player.sees(quit_question)
 }
+
+test "a paste or a resize doesn't answer the question" {
+  var player = Player()
+  player.press("q")
+  player.send(:paste("q"))
+  player.session.resize((79, 24))
+  player.press("x")
+  player.session.resize((80, 24))
+  player.look()
+  expect player.sees(quit_question) and not player.session.has_quit()
+}

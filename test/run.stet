@@ -35,7 +35,9 @@ fn main() {
   wait_for(terminal, edit screen, "0:02 of 8:00")
   terminal.add("p".bytes)
   wait_for(terminal, edit screen, "Look ahead")
-  terminal.add("pX".bytes)
+  terminal.add("q".bytes)
+  wait_for(terminal, edit screen, "Press q again to quit")
+  terminal.add(" pX".bytes)
   wait_for(terminal, edit screen, "SHE GOT AWAY")
   terminal.add("q".bytes)
 
