@@ -1321,3 +1321,44 @@ test "a paste or a resize doesn't answer the question" {
   player.look()
   expect player.sees(quit_question) and not player.session.has_quit()
 }
+
+test "a lookout who's about to walk back from their post can be told to climb there" {
+  var player = Player(1)
+  player.press("3")
+  player.press_at([(14, 10), (14, 2)], "\r")
+  player.press(".....u")
+  walking_back = player.search().drill.scene
+  player.press_at([(14, 10)], "\r")
+
+  var undone = copy player
+  undone.press("u")
+  expect undone.search().drill.scene == walking_back and not undone.sees("no order to undo")
+
+  player.press(".")
+  expect player.sees("0:06 of") and player.sees("L3 climbing")
+  expect player.glyphs_at(14, 10) == ['L', '3']
+  before = copy player.app
+  player.press("\r")
+  expect player.app == before
+  player.press(".")
+  expect player.sees("L3 climbing")
+  player.press(".")
+  expect player.sees("0:08 of") and player.sees("L3 on watch") and player.sees("Striped cells: 80")
+}
+
+test "a lookout's own post isn't an order if their walk back is quicker than a new climb" {
+  var player = Player(1)
+  player.press("3")
+  player.press_at([(14, 10)], "\r........")
+  player.press_at([(4, 14)], "\r..........u")
+  before = player.search().drill
+  player.press_at([(14, 10)], "\r")
+  expect player.sees("0:18 of") and player.search().drill == before
+  player.press("u")
+  expect player.sees("already undone")
+  player.press(".........")
+  expect player.sees("L3 on the way")
+  player.press(".")
+  expect player.sees("0:28 of") and player.sees("L3 on watch")
+  expect player.glyphs_at(14, 10) == ['L', '3']
+}
