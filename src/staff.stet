@@ -71,6 +71,9 @@ pub fn Member.post(edit self, zoo: Zoo, post: Cell) {
   claim end_of_walk(@at, @ahead) == post and if old @lap.is_empty() { @lap.is_empty() }
   claim if keeps_to_paths(old self, zoo) { keeps_to_paths(self, zoo) }
 
+  // They're never on watch later than if they went straight there and climbed.
+  claim @ahead.size <= paths.walk(zoo, @at, post).size + 3
+
   // Repeating their order changes nothing, however far they've got with it.
   claim if end_of_walk(old @at, old @ahead) == post { self == old self }
 
