@@ -66,7 +66,7 @@ In the drill and the replay:
   seconds from T, so not at T+N, when the patrol is about to move on. A patrol with one stop is
   "standing" once its wait is over.
 - A lookout starts up the ladder, at the entrance. A new post brings them down at once, even while
-  the clock is paused. Giving them the post that they already have changes nothing.
+  the clock is paused.
 - A crossing is a step, unseen, onto ground that was watched or gated later than her last crossing.
   It's a slip unless it comes within 10 seconds of the last crossing, so a run of them counts once,
   at its start. Of two equally bad slips, the later is shown.
@@ -82,8 +82,7 @@ Undoing an order:
 - Each person has one order to undo, their latest, however old. Once it's undone they have none
   until their next, even if it was given and undone in one second. There's no redo.
 - Before their first order, their orders were to stay at the entrance.
-- Giving a lookout the post that they already have isn't an order, even while they're walking back
-  after an undo. Sending a patrol off always is, even on the same loop.
+- Sending a patrol off is always an order, even on the same loop.
 - The walk back takes the shortest way, and is part of their route. She learns of restored orders as
   she does of new ones.
 - It leaves the clock, the gates, the cursor and any half-drawn loop alone. That loop still takes

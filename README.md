@@ -56,6 +56,8 @@ step inside a trap that closes more slowly can still be the moment.
 - Everybody moves one cell a second. A patrol sees 3 cells in every direction. A lookout sees 6, but
   only 1 until they've reached their post and spent 3 seconds climbing a ladder.
 - A lookout whose order is undone has only what was left of their earlier climb, which may be none.
+- Giving a lookout the post that they already have is an order only when going straight there and
+  climbing puts them on watch sooner, as it can after an undo. Otherwise it changes nothing.
 - A patrol waits at a stop on every lap, and sees as usual while it does.
 - Hedges and pens block the view. Ponds and gates don't.
 - Each closed gate takes one of your padlocks. Staff have keys, and she doesn't.
@@ -81,9 +83,10 @@ step inside a trap that closes more slowly can still be the moment.
   opened, and can be closed whenever a padlock is spare. Its right half shows an X exactly when it's
   closed, unless a stripe or somebody's number covers that.
 - **The staff.** Each second they move on to the next cell of their route, which is at most a step
-  away and is never a wall. A lookout's route leads to their post, and giving them the same post
-  again changes nothing. That they take the shortest way, and how long a climb takes, are only
-  tested.
+  away and is never a wall. A lookout's route leads to their post, and a new order takes the walk
+  there and 3 seconds more. The post that they already have is an order exactly when that's quicker
+  than what's left of their route, and otherwise changes nothing. That they take the shortest way,
+  and spend those 3 seconds at the post, is only tested.
 - **Waits.** A patrol takes its stops in order. It keeps moving until it first reaches the next
   stop, and then stays for exactly that stop's wait. Changing a wait changes just one stop, keeps
   within 0 to 60, and is refused exactly when there's no stop under the cursor. That it's this stop
@@ -92,11 +95,11 @@ step inside a trap that closes more slowly can still be the moment.
   exactly when a loop is half drawn and you choose anybody but its patrol.
 - **Undo.** The chosen person walks back to where they were when their latest order was given. From
   there, their route is exactly what it was then, waits and climb included. An undo is refused, and
-  changes nothing, exactly when they've had no order or it's already undone. A lookout's repeated
-  post isn't an order. An undo leaves everybody else alone, and the time, the gates, the cursor and
-  any half-drawn loop. If you undo an order at once, the drill, her path and the replay go as if you
-  had never given it, though you can't then undo the order before it. That this still holds if you
-  give other orders or use a gate, in between or afterward, is only tested.
+  changes nothing, exactly when they've had no order or it's already undone. An undo leaves
+  everybody else alone, and the time, the gates, the cursor and any half-drawn loop. If you undo an
+  order at once, the drill, her path and the replay go as if you had never given it, though you
+  can't then undo the order before it. That this still holds if you give other orders or use a gate,
+  in between or afterward, is only tested.
 - **The look ahead.** If you send off any half-drawn loop and then leave the staff and gates alone,
   each second of the drill has the same staff, gates, watched ground and stripes as the look ahead,
   until she's found. Where it ends, its leaks, its newly striped cells and its second with the

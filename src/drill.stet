@@ -225,10 +225,14 @@ pub fn Drill.post_lookout(edit self, member: Size, post: Cell) {
 
   claim paths.end_of_walk(@scene.team[member].at, @scene.team[member].ahead) == post
   claim @scene.team.without(member) == (old @scene.team).without(member)
-  claim if old paths.end_of_walk(@scene.team[member].at, @scene.team[member].ahead) == post {
+
+  // Their own post is an order exactly when going straight there and climbing is quicker.
+  spec earlier = (old @scene.team)[member]
+  spec straight = paths.walk(old @zoo, earlier.at, post).size + 3
+  claim if paths.end_of_walk(earlier.at, earlier.ahead) == post and earlier.ahead.size <= straight {
     @scene == old @scene and @undos == old @undos
   } else {
-    @undos[member] == :back_to((old @scene.team)[member])
+    @undos[member] == :back_to(earlier) and @scene.team[member].ahead.size == straight
   }
 
   claim @undos.without(member) == (old @undos).without(member)
@@ -236,7 +240,7 @@ pub fn Drill.post_lookout(edit self, member: Size, post: Cell) {
   before = @scene.team[member]
   @scene.team[member].post(@zoo, post)
 
-  // The post that they already have isn't an order.
+  // A post that changes nothing isn't an order.
   if @scene.team[member] != before { @undos[member] = :back_to(before) }
 }
 
@@ -338,13 +342,12 @@ pub fn undone_loop_leaves_no_trace(
 }
 
 pub fn undone_post_leaves_no_trace(edit drill: Drill, member: Size, post: Cell) -> ProofOnly<Bool> {
-  proved require member < drill.scene.team.size
-    and paths.end_of_walk(drill.scene.team[member].at, drill.scene.team[member].ahead) != post
   claim result
 
   spec before = drill
+  scene = copy drill.scene
   drill.post_lookout(member, post)
-  drill.undo_order(member)
+  if drill.scene != scene { drill.undo_order(member) }  // Otherwise it wasn't an order.
   proof_only(go_alike(drill, before))
 }
 

@@ -74,11 +74,14 @@ pub fn Member.post(edit self, zoo: Zoo, post: Cell) {
   // They're never on watch later than if they went straight there and climbed.
   claim @ahead.size <= paths.walk(zoo, @at, post).size + 3
 
-  // Repeating their order changes nothing, however far they've got with it.
-  claim if end_of_walk(old @at, old @ahead) == post { self == old self }
+  // Repeating their order puts them on watch sooner, or else changes nothing.
+  claim if end_of_walk(old @at, old @ahead) == post {
+    @ahead.size < old @ahead.size or self == old self
+  }
 
-  if (@ahead.last() else @at) == post { return }
-  @ahead = paths.walk(zoo, @at, post) + List.filled(climb_seconds, post)
+  route = paths.walk(zoo, @at, post) + List.filled(climb_seconds, post)
+  if (@ahead.last() else @at) == post and @ahead.size <= route.size { return }
+  @ahead = route
   @lap = []
 }
 

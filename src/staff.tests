@@ -122,6 +122,17 @@ test "a lookout who walks back to a post has only what was left of the climb" {
   expect member.sight() == 6
 }
 
+test "a lookout's own post changes their route only if that's quicker, and not on a tie" {
+  // They're at 5, and would walk back to `turn` and then to their post at 9, to finish a climb.
+  (turn, climb_left, seconds) = each((4, 0, 6), (4, 1, 7), (4, 2, 7), (3, 0, 7))
+  var member = Member.new(:lookout, 5)
+  member.ahead =
+    paths.walk(corridor(), 5, turn) + paths.walk(corridor(), turn, 9) + List.filled(climb_left, 9)
+  before = copy member
+  member.post(corridor(), 9)
+  expect member.ahead.size == seconds and (member == before) == (before.ahead.size == seconds)
+}
+
 test "the team watches what any of them sees" {
   watched = watched_by([Member.new(:patrol, 0), Member.new(:lookout, 12)], corridor())
   for cell in 0..cell_count { expect watched[cell] == (cell is 0..=3 | 6..=18) }
