@@ -1362,3 +1362,25 @@ test "a lookout's own post isn't an order if their walk back is quicker than a n
   expect player.sees("0:28 of") and player.sees("L3 on watch")
   expect player.glyphs_at(14, 10) == ['L', '3']
 }
+
+const first_hint = "Patrol 1: move to the first stop of a new loop, and press Enter."
+
+test "a refusal goes at the next key that has a job in the drill" {
+  var player = Player(1)
+  player.press("u")
+  expect player.sees("There's no order to undo")
+  (keys, time) =
+    each((".", "0:01"), (" ", "0:00"), ("f", "0:00"), ("1", "0:00"), ("pp", "0:00"), ("qx", "0:00"))
+  player.press(keys)
+  expect player.message() == [first_hint, ""] and player.sees("{time} of 8:00")
+}
+
+test "a refusal outlasts the running clock and keys with no job, and gives way to another" {
+  var player = Player(1)
+  player.press(" u")
+  player.wait(3s)
+  player.press("4mnrz")
+  expect player.sees("0:07 of") and player.sees("There's no order to undo")
+  player.press("+")
+  expect player.sees("Only a stop can have a wait")
+}
