@@ -1384,3 +1384,19 @@ test "a refusal outlasts the running clock and keys with no job, and gives way t
   player.press("+")
   expect player.sees("Only a stop can have a wait")
 }
+
+test "after any key that the drill listens for, it's as if an earlier refusal had never been" {
+  (keys, refused_key) = each(("", "u"), ("k\rk\r", "\t"), ("3kk\r f", "+"), ("j", "\r"))
+  var start = Player()
+  start.press(keys)
+  var refused = copy start
+  refused.press(refused_key)
+  expect refused.message() != start.message()
+
+  for key in start.session.active_events() {
+    var with_refusal = copy refused, without = copy start
+    with_refusal.send(key)
+    without.send(key)
+    expect with_refusal.message() == without.message() and with_refusal.app == without.app
+  }
+}
