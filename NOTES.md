@@ -70,6 +70,9 @@ In the drill and the replay:
 - A crossing is a step, unseen, onto ground that was watched or gated later than her last crossing.
   It's a slip unless it comes within 10 seconds of the last crossing, so a run of them counts once,
   at its start. Of two equally bad slips, the later is shown.
+- A refusal takes the place of the hint until the next key that has a job in the drill, `p` and `q`
+  included, unless that key is refused too. The running clock doesn't clear it, and nor does a
+  number that's nobody's.
 - Ctrl-H counts as Backspace.
 - A second of the drill takes 0.4 seconds, or 0.1 at the fast speed.
 - In a terminal that's smaller than 80 by 24, the map is hidden and the clock waits.

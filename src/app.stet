@@ -28,13 +28,16 @@ pub fn App.start_drill(edit self) {
 }
 
 pub fn App.open_look_ahead(edit self) {
-  // It pauses the clock, and changes nothing else in the search.
+  // It pauses the clock and clears any refusal, and changes nothing else in the search.
   claim if old @screen is :searching(before) {
     @screen is :looking_ahead(kept, look)
       and look == LookAhead.of(before.drill, before.orders)
       and kept.is_paused
       and kept.drill == before.drill
-      and kept.orders == before.orders
+      and kept.orders.cursor == before.orders.cursor
+      and kept.orders.selected == before.orders.selected
+      and kept.orders.stops == before.orders.stops
+      and kept.orders.refusal is none
       and kept.is_fast == before.is_fast
   }
 

@@ -21,7 +21,7 @@ pub type Orders {
   pub readonly selected: Size = 0,
   // The stops of the selected patrol's new loop, so far.
   pub readonly stops: List<Stop> = [],
-  // Why the last order was refused, until the player does something else.
+  // Why the last key was refused, until the next that has a job in the drill.
   pub readonly refusal: Refusal? = none,
 }
   // A stop goes only when the player takes it back, drops the loop or sends it off.
@@ -37,6 +37,8 @@ pub fn Orders.selected_role(self, scene: Scene) -> Role { scene.team[@selected].
 
 // Returns a position in `stops`.
 pub fn Orders.stop_at_cursor(self) -> Size? { @stops.find_where(stop => stop.cell == @cursor) }
+
+pub fn Orders.clear_refusal(edit self) { @refusal = none }
 
 pub fn Orders.move_cursor(edit self, across: Int, down: Int) {
   @refusal = none

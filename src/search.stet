@@ -15,9 +15,21 @@ pub fn Search.new(level: Level, seed: Int) -> Search {
   Search { drill, orders: Orders.new(drill) }
 }
 
-pub fn Search.pause(edit self) { @is_paused = true }
-pub fn Search.toggle_pause(edit self) { @is_paused = not @is_paused }
-pub fn Search.toggle_speed(edit self) { @is_fast = not @is_fast }
+// Only a key changes the pace, so each of these three clears a refusal, as an order does.
+pub fn Search.pause(edit self) {
+  @orders.clear_refusal()
+  @is_paused = true
+}
+
+pub fn Search.toggle_pause(edit self) {
+  @orders.clear_refusal()
+  @is_paused = not @is_paused
+}
+
+pub fn Search.toggle_speed(edit self) {
+  @orders.clear_refusal()
+  @is_fast = not @is_fast
+}
 
 // How long one second of the drill takes.
 pub fn Search.beat(self) -> Duration {

@@ -932,7 +932,8 @@ test "after any orders, the look ahead is the same wherever she hides, and chang
   second.press_drill_keys(choices)
   if not first.is_searching() or not second.is_searching() { return }
 
-  before = copy first.app
+  var before = copy first.app
+  if edit before.screen is :searching(search) { search.orders.clear_refusal() }  // p has a job.
   for keys in ["p", "n", "l", "n", "L", end] {
     first.press(keys)
     second.press(keys)
