@@ -1,13 +1,7 @@
 # Notes
 
 ## Open questions
-- **How does somebody who has moved since an order pick up their earlier ones when it's undone?**
-  Putting them straight back would break rule 9, so here they walk back to the point that they had
-  reached, and go on from there. A loop is then late by the time away and the walk back. The
-  alternative is to head for their next stop or their post, which could skip part of a sweep.
-- **Does a lookout who walks back after an undo climb again?** Here they only do what was left of
-  their climb, so one who had been on watch is on watch as soon as they're back. The alternative is
-  the full 3 seconds, as at a new post.
+None.
 
 ## Rules that must always hold
 1. While she's hidden, the keeper is inside the striped area.
@@ -35,7 +29,7 @@
 16. Choosing somebody never drops a stop.
 
 ## Other rules
-The owner has settled these five:
+The owner has settled these seven:
 - One sighting, even over a hedge, teaches her that person's whole orders at the time, waits
   included. She doesn't learn of new orders until she sees that person again.
 - She doesn't forget somebody who isn't where she expects. She goes on planning around their old
@@ -44,6 +38,10 @@ The owner has settled these five:
 - A run of crossings is judged by its start. "The moment" is the slip at which the fewest cells were
   striped, leaving out one that comes 10 seconds or less before she's found.
 - In a look ahead, a leak that's already under way counts from the next second.
+- After an undo, somebody who has moved walks back to the point that they had reached, and goes on
+  from there. A loop is then late by the time away and the walk back.
+- A lookout who walks back after an undo does only what was left of the climb, so one who had been
+  on watch is on watch as soon as they're back.
 
 In the drill and the replay:
 - A gate swings at the next second, and not when its key is pressed. If she's in the gateway then,
