@@ -43,7 +43,7 @@ off now, and the page then says so and names its patrol.
 
 | Key | In the replay |
 |-|-|
-| Space | Play or pause. It stops by itself at the moment that she got through. |
+| Space | Play or pause. It stops by itself at the moment that she got through, if there is one. |
 | Left, Right, Home, End | Seek. With Shift, Left and Right go ten seconds. |
 | `m`, `n` | Go to that moment, or to the next time that she slipped through. |
 | `r`, `z` | Drill again, or choose another zoo. |
@@ -91,8 +91,8 @@ step inside a trap that closes more slowly can still be the moment.
   stop, and then stays for exactly that stop's wait. Changing a wait changes just one stop, keeps
   within 0 to 60, and is refused exactly when there's no stop under the cursor. That it's this stop
   that changes is only tested.
-- **Choosing somebody** never drops a stop, or hands a half-drawn loop to somebody else. It's refused
-  exactly when a loop is half drawn and you choose anybody but its patrol.
+- **Choosing somebody** never drops a stop, or hands a half-drawn loop to somebody else. It's
+  refused exactly when a loop is half drawn and you choose anybody but its patrol.
 - **Undo.** The chosen person walks back to where they were when their latest order was given. From
   there, their route is exactly what it was then, waits and climb included. An undo is refused, and
   changes nothing, exactly when they've had no order or it's already undone. An undo leaves
@@ -102,9 +102,11 @@ step inside a trap that closes more slowly can still be the moment.
   in between or afterward, is only tested.
 - **The look ahead.** If you send off any half-drawn loop and then leave the staff and gates alone,
   each second of the drill has the same staff, gates, watched ground and stripes as the look ahead,
-  until she's found. Where it ends, its leaks, its newly striped cells and its second with the
-  fewest stripes are exactly as NOTES.md defines them. Opening and closing it pauses the clock, and
-  leaves the drill and your orders as they were.
+  until she's found. It knows whose loop it counted, and with none it counts no order that you
+  haven't given. That the page says so is only tested. Where it ends, its leaks, its newly striped
+  cells and its second with the fewest stripes are exactly as NOTES.md defines them. Opening and
+  closing it pauses the clock, clears any refusal, and leaves the drill and your orders as they
+  were.
 - **Nothing gives her away.** Until she's found, where she is makes no difference to the characters
   and colors of the drill's page, to the look ahead, or to what Enter, `g` and `u` do or refuse.
 - **The replay.** It's available only when the drill is over, and has her true place and the true
@@ -117,8 +119,8 @@ step inside a trap that closes more slowly can still be the moment.
 These proofs are about the rules, and mostly stop short of the keyboard and the screen. These parts
 are only tested:
 - **Keys:** that each does its job, such as that Enter posts the lookout at the cursor and `g` uses
-  the gate there. So are the question before quitting, the pace of the clock and putting the
-  terminal back.
+  the gate there. So are the question before quitting, which keys clear a refusal, the pace of the
+  clock and putting the terminal back.
 - **Drawing:** that the right map and count reach the screen, and that no text runs off the page. So
   is all that isn't named above, such as the walls, staff, routes, waits, leaks, slips and charts,
   her trail and the wording of the verdicts.
