@@ -1,4 +1,3 @@
-// A Session runs the view with no terminal.
 import extra/tui
 import ./board
 import ./drill { Drill }
@@ -7,98 +6,9 @@ import ./helpers { stops_at }
 import ./levels
 import ./look_ahead { LookAhead }
 import ./paths { Stop }
-import ./replay { Replay }
-import ./scene { Scene }
+import ./player { Player, drill_keys, end, home }
 import ./search { Search }
 import ./timeline
-
-type Player { app: App, session: ui.Session, screen: Text = "", runs: List<List<tui.Run>> = [] }
-
-fn Player.at_menu(seed: Int = 0, size: (Int, Int) = (80, 24)) -> Player {
-  var player = Player { app: App.new(seed), session: ui.Session.new(size) }
-  player.look()
-  player
-}
-
-// Starts a drill, in the first zoo unless another is given.
-fn Player.new(seed: Int = 0, level: Size = 0, size: (Int, Int) = (80, 24)) -> Player {
-  var player = Player.at_menu(seed, size)
-  player.press("j".repeat(level) + "\r")
-  player
-}
-
-fn Player.look(edit self) {
-  edit app = @app
-  frame = @session.render((edit provider) => with ui.View = edit provider { show(edit app) })
-  @screen = frame.text()
-  @runs = frame.runs()
-}
-
-fn Player.press(edit self, keys: Str) {
-  @session.send_keys(keys)
-  @look()
-}
-
-fn Player.wait(edit self, time: Duration) {
-  for _ in 0..time.ms() / 100 {
-    @session.advance(100ms)
-    @look()
-  }
-}
-
-fn Player.search(self) -> Search {
-  :searching(current) = @app.screen else panic("no drill is under way")
-  current
-}
-
-fn Player.replay(self) -> Replay {
-  :replaying(current) = @app.screen else panic("there's no replay")
-  current
-}
-
-fn Player.look_ahead(self) -> LookAhead {
-  :looking_ahead(_, current) = @app.screen else panic("there's no look ahead")
-  current
-}
-
-fn Player.sees(self, text: Str) -> Bool { @screen.contains(text) }
-
-// Reads the count and the stripes off the screen, as a player would.
-fn Player.count_matches_stripes(self) -> Bool {
-  var stripes = 0
-  for line in @screen.lines() {
-    for column, char in line.char_list() {
-      if column % 2 == 1 and char == board.stripe { stripes += 1 }
-    }
-  }
-
-  @screen.lines().any(line => line.trim_end().ends_with("Striped cells: {stripes}"))
-}
-
-// Returns the cells of the map that have one of these characters in their left half (0) or right
-// (1).
-fn Player.cells_with(self, half: Int, chars: [Char]) -> List<Cell> {
-  var cells = List<Cell>()
-  for row, line in @screen.lines()[1..=grid.rows] {
-    for column, char in line.char_list().first_items(board.width) {
-      if column % 2 == half and chars.has(char) { cells.push(cell_at(column / 2, row)) }
-    }
-  }
-
-  cells
-}
-
-// Whether the stripes are drawn in just the cells that are striped in the second that's showing.
-fn Player.stripes_are_in_place(self) -> Bool {
-  scene: Scene = match @app.screen {
-    :searching(search) => search.drill.scene
-    :looking_ahead(_, look) => look.scenes[look.showing]
-    :replaying(replay) => replay.film[replay.second].scene
-    :choosing_zoo => panic("there's no map")
-  }
-
-  @cells_with(1, [board.stripe]) == scene.striped_cells()
-}
 
 test "a drill starts paused, with the zoo striped" {
   var player = Player()
@@ -188,8 +98,8 @@ const spellings: List<List<Text>> = [
   ["\r", "\x1bOM"],
   ["\x1b[A", "\x1bOA"],
   ["\x1b[1;2A", "\x1b[a"],
-  ["\x1b[H", "\x1bOH", "\x1b[1~", "\x1b[7~"],
-  ["\x1b[F", "\x1bOF", "\x1b[4~", "\x1b[8~"],
+  [home, "\x1bOH", "\x1b[1~", "\x1b[7~"],
+  [end, "\x1bOF", "\x1b[4~", "\x1b[8~"],
 ]
 
 test "a key does the same in the drill, the look ahead and the replay, however the terminal spells it" {
@@ -233,19 +143,6 @@ test "g jumps to the nearest gate, and then closes it while there are padlocks" 
   expect player.search().orders.cursor == cell_at(10, 14) and player.sees("Spare padlocks: 3")
   player.press("gLLLLgKggKHgg")
   expect player.sees("Spare padlocks: 0") and player.sees("Every padlock is in use")
-}
-
-// Runs the drill, and returns the first patrol's row in each second, with a w if it's "waiting".
-fn Player.rows_walked(edit self, seconds: Int) -> Text {
-  var rows = List<Text>()
-  for _ in 0..=seconds {
-    at = @search().drill.scene.team[0].at
-    expect grid.column_of(at) == 14
-    rows.push("{grid.row_of(at)}{if @sees("P1 waiting") { "w" } else { "" }}")
-    @press(".")
-  }
-
-  rows.join(" ")
 }
 
 test "a patrol waits at a stop on each lap, and not as it passes over on the way back" {
@@ -306,22 +203,13 @@ test "a stop with a wait is a W, even on stripes or a gate, and the cursor shows
   expect player.sees("Wait here: 3 s")
 }
 
-// These give orders and run the clock, and don't call the drill off.
-const drill_keys = [
-  "h", "j", "k", "l", "K", "H", "L", "J", "\r", "\r\r", "\t", "g", "gg", "\x7f", ".", ".....",
-  "\r+++", "-", "u", "\x1b",
-]
-
 test "whatever is pressed, the count is the number of striped cells on the screen" (
   seed: Int,
   level: u8,
   choices: [u8; 20],
 ) {
   set_time_limit(120s)
-  keys = [
-    "h", "j", "k", "l", "K", "H", "L", "\r", "\r\r", "\t", "g", "gg", "\x7f", ".", ".....", "X",
-    "m", "\r+++", "-", "p", "u", "\x1b",
-  ]
+  keys = drill_keys[..] + ["X", "m", "p"]
   var player = Player(seed, level % levels.all.size)
   for choice in choices {
     player.press(keys[choice % keys.size])
@@ -372,9 +260,9 @@ fn fitting_glyphs(search: Search, cell: Cell) -> List<Char> {
   if scene.striped[cell] { [board.stripe] } else if scene.watched[cell] { ['·'] } else { [' '] }
 }
 
-fn Player.check_map(self) {
-  search = @search()
-  lines = @screen.lines()[1..=grid.rows].map(line => line.char_list())
+fn check_map(player: Player) {
+  search = player.search()
+  lines = player.screen.lines()[1..=grid.rows].map(line => line.char_list())
   for cell in 0..grid.cell_count {
     if search.drill.zoo.is_wall(cell) { continue }
     expect fitting_glyphs(search, cell).has(lines[grid.row_of(cell)][grid.column_of(cell) * 2])
@@ -384,13 +272,13 @@ fn Player.check_map(self) {
 test "the map shows the staff, the chosen route, the padlocks and what's watched or bare" {
   var player = Player()
   player.press_at([(8, 8), (14, 5), (20, 8)], "g")
-  player.check_map()
+  check_map(player)
   player.press_at([(14, 10), (9, 8), (14, 6), (19, 8), (19, 8)], "\r")
   player.press("3")
   player.press_at([(14, 14)], "\r")
   for _ in 0..40 {
     player.press(".\t")
-    player.check_map()
+    check_map(player)
   }
 
   // The loop around the pond is sealed off, so some of it is neither striped nor watched.
@@ -398,16 +286,6 @@ test "the map shows the staff, the chosen route, the padlocks and what's watched
   expect [cell_at(9, 8), cell_at(19, 8)].any(
     cell => not scene.striped[cell] and not scene.watched[cell]
   )
-}
-
-fn Player.zebra_cell(self) -> Int? {
-  for row, line in @screen.lines()[1..=grid.rows] {
-    if line.char_list().first_items(board.width).find('Z') is some(column) {
-      return cell_at(column / 2, row)
-    }
-  }
-
-  none
 }
 
 // One patrol circles the alpacas, which she can easily get around.
@@ -423,11 +301,9 @@ test "until the drill is over, the screen is the same wherever she hides" {
   for keys in ["", "k\rK\r\r", "hgg", "3kkk\r", ".....", "....."] {
     first.press(keys)
     second.press(keys)
-    expect first.runs == second.runs and first.zebra_cell() is none
+    expect first.runs == second.runs and first.cells_with(0, ['Z']).is_empty()
   }
 }
-
-fn Player.is_searching(self) -> Bool { @app.screen is :searching(_) }
 
 test "whatever is pressed in any zoo, the text and the colors are the same wherever she hides" (
   seeds: (Int, Int),
@@ -466,17 +342,17 @@ test "calling it off reveals her, and r starts another drill" {
   var player = Player()
   player.press("X ")
   expect player.sees("You called it off at 0:00, with 99 cells still striped")
-  expect player.sees("She never got through") and player.zebra_cell() is not none
+  expect player.sees("She never got through") and player.cells_with(0, ['Z']).size == 1
   player.press("r")
-  expect player.sees("0:00 of 8:00 PAUSED") and player.zebra_cell() is none
+  expect player.sees("0:00 of 8:00 PAUSED") and player.cells_with(0, ['Z']).is_empty()
 }
 
 test "the replay shows her and the count in each second" {
   var player = after_leaky_sweep()
   expect player.sees("Time ran out") and player.sees("Replay 8:00 of 8:00")
-  player.press("\x1b[Hh")
+  player.press(home + "h")
   for shot in player.replay().film {
-    expect player.zebra_cell() == shot.keeper_at and player.count_matches_stripes()
+    expect player.cells_with(0, ['Z']) == [shot.keeper_at] and player.count_matches_stripes()
     expect player.sees("Replay {page.clock(shot.scene.second)} of")
     player.press("l")
   }
@@ -486,7 +362,7 @@ test "the replay's trail is where she has been, and each ! is where she has got 
   set_time_limit(120s)
   var player = after_leaky_sweep()
   replay = player.replay()
-  player.press("\x1b[H")
+  player.press(home)
   for now in 0..replay.film.size by 10 {
     shot = replay.film[now]
     people = Set.of(shot.scene.team.map(member => member.at) + [shot.keeper_at])
@@ -508,7 +384,7 @@ test "the replay's trail is where she has been, and each ! is where she has got 
 test "the replay says whom she had spotted by the second that's showing" {
   var player = after_leaky_sweep()
   expect player.sees("P1 spotted by her")
-  player.press("\x1b[H")
+  player.press(home)
   expect player.sees("P1 not spotted yet") and not player.sees("spotted by her")
 }
 
@@ -585,15 +461,6 @@ test "z leads from the replay to the list of zoos" {
   expect player.sees(animal) and player.count_matches_stripes()
 }
 
-fn Player.press_at(edit self, places: [(Int, Int)], keys: Str) {
-  for (column, row) in places {
-    cursor = @search().orders.cursor
-    (across, down) = (column - grid.column_of(cursor), row - grid.row_of(cursor))
-    @press((if across < 0 { "h" } else { "l" }).repeat(across.abs()))
-    @press((if down < 0 { "k" } else { "j" }).repeat(down.abs()) + keys)
-  }
-}
-
 test "following the first zoo's tip finds her, wherever she hides" {
   set_time_limit(120s)
   var player = Player(each(0..4))
@@ -610,9 +477,9 @@ test "following the first zoo's tip finds her, wherever she hides" {
 const large_terminal = (160, 40)
 
 // Presses keys on a large terminal, and expects nothing to show outside the middle 80 by 24.
-fn Player.press_and_check_margins(edit self, keys: Str) {
-  @press(keys)
-  for row, line in @screen.lines() {
+fn press_and_check_margins(edit player: Player, keys: Str) {
+  player.press(keys)
+  for row, line in player.screen.lines() {
     if line.is_blank() { continue }
     expect 8 <= row < 32 and line.starts_with(" ".repeat(40))
     expect line.trim_end().char_count() <= 120
@@ -621,13 +488,13 @@ fn Player.press_and_check_margins(edit self, keys: Str) {
 
 test "nothing runs off the page in the list of zoos" {
   var player = Player.at_menu(size: large_terminal)
-  for _ in levels.all { player.press_and_check_margins("j") }
+  for _ in levels.all { press_and_check_margins(edit player, "j") }
 }
 
 test "nothing runs off the page as orders are given and refused, or when it's called off" {
   var player = Player(level: each(0..levels.all.size), size: large_terminal)
   for keys in ["", "j\r", "kk\r", "K\r\r", "\t\r\r", "\t\r\r", "\t\r\r", "gg", ".", "f ", "X"] {
-    player.press_and_check_margins(keys)
+    press_and_check_margins(edit player, keys)
   }
 
   expect player.sees("You called it off")
@@ -636,13 +503,13 @@ test "nothing runs off the page as orders are given and refused, or when it's ca
 test "nothing runs off the page as a wait is set or refused" {
   var player = Player(level: each(0..levels.all.size), size: large_terminal)
   for keys in ["+", "\r", "+".repeat(60), "\r", "\t\t\t+", "3+"] {
-    player.press_and_check_margins(keys)
+    press_and_check_margins(edit player, keys)
   }
 }
 
 test "nothing runs off the page as an order is undone, or there's none to undo" {
   var player = Player(level: each(0..levels.all.size), size: large_terminal)
-  for keys in ["u", "k\r\r", "u", "u"] { player.press_and_check_margins(keys) }
+  for keys in ["u", "k\r\r", "u", "u"] { press_and_check_margins(edit player, keys) }
 }
 
 test "when the clock runs out, the replay has the whole time, and nothing runs off the page" {
@@ -650,13 +517,13 @@ test "when the clock runs out, the replay has the whole time, and nothing runs o
   (level, title) = each((0, "8:00 of 8:00"), (1, "10:00 of 10:00"), (2, "10:00 of 10:00"))
   var player = Player(level: level, size: large_terminal)
   player.press("k\rK\r\r")
-  player.press_and_check_margins(".".repeat(levels.all[level].seconds - 1))
-  player.press_and_check_margins(".")
+  press_and_check_margins(edit player, ".".repeat(levels.all[level].seconds - 1))
+  press_and_check_margins(edit player, ".")
   expect player.sees("Time ran out") and player.sees("Replay {title}")
-  for _ in player.replay().slips { player.press_and_check_margins("n") }
+  for _ in player.replay().slips { press_and_check_margins(edit player, "n") }
 
   player.session.resize((80, 24))
-  player.press("\x1b[F")
+  player.press(end)
   expect player.sees("Replay {title}")
 }
 
@@ -664,13 +531,6 @@ test "the request for a larger terminal is whole on a narrow one" {
   player = Player(size: (30, 10))
   expect player.screen.words().list().join(" ")
     == "Please make the terminal at least 80 by 24, or press q to quit."
-}
-
-const home = "\x1b[H"
-const end = "\x1b[F"
-
-fn Player.glyphs_at(self, column: Int, row: Int) -> List<Char> {
-  copy @screen.lines()[page.board_top + row].char_list()[column * 2..column * 2 + 2]
 }
 
 // Shuts in the pond, sends the second patrol up the right, and draws the first one's loop up the
@@ -805,11 +665,11 @@ test "the look ahead draws all of the staff, and every patrol's route" {
 }
 
 // Presses n this many times, and returns the time in the title after each.
-fn Player.leaks_visited(edit self, presses: Int) -> Text {
+fn leaks_visited(edit player: Player, presses: Int) -> Text {
   var times = List<Text>()
   for _ in 0..presses {
-    @press("n")
-    (_, some(status)) = @screen.cut_text("Look ahead ") else panic("it has no title")
+    player.press("n")
+    (_, some(status)) = player.screen.cut_text("Look ahead ") else panic("it has no title")
     times.push(status.cut(' ').0)
   }
 
@@ -819,11 +679,12 @@ fn Player.leaks_visited(edit self, presses: Int) -> Text {
 test "n visits each leak in turn, and then the first again" {
   var player = drawing_sweep(wait: 0)
   player.press("\rp")
-  expect player.sees("6 leaks") and player.leaks_visited(7) == "0:14 0:24 0:35 0:42 1:22 1:30 0:14"
+  expect player.sees("6 leaks")
+    and leaks_visited(edit player, 7) == "0:14 0:24 0:35 0:42 1:22 1:30 0:14"
 
   player = drawing_sweep(wait: 10)
   player.press(each("\rp", "p"))
-  expect player.sees("3 leaks") and player.leaks_visited(4) == "0:14 0:24 0:35 0:14"
+  expect player.sees("3 leaks") and leaks_visited(edit player, 4) == "0:14 0:24 0:35 0:14"
 }
 
 test "with no leaks, n says so beside the verdict, until the next seek" {
@@ -861,15 +722,9 @@ test "the look ahead's chart runs from the present to its end, and marks the lea
   expect player.screen.lines()[18..20] == expected.text().lines()[18..20]
 }
 
-fn Player.press_drill_keys(edit self, choices: [u8]) {
-  for choice in choices {
-    if @is_searching() { @press(drill_keys[choice % drill_keys.size]) }
-  }
-}
-
 // Runs a copy of the drill with no more orders, and expects it to match until it's over.
-fn Player.check_drill_follows(self, look: LookAhead) {
-  var drill = @search().drill
+fn check_drill_follows(player: Player, look: LookAhead) {
+  var drill = player.search().drill
   for scene in look.scenes {
     expect Frozen.of(drill.scene) == scene
     if drill.outcome is not none { return }
@@ -894,7 +749,7 @@ test "after any orders, the drill matches the look ahead until she's found" (
     player.press_at([(grid.column_of(stop.cell), grid.row_of(stop.cell))], "\r")
   }
 
-  player.check_drill_follows(look)
+  check_drill_follows(player, look)
 }
 
 test "after any orders, doing just what the look ahead says leads to what it shows" (
@@ -917,7 +772,7 @@ test "after any orders, doing just what the look ahead says leads to what it sho
     player.press_at([(grid.column_of(cell), grid.row_of(cell))], "\r")
   }
 
-  player.check_drill_follows(look)
+  check_drill_follows(player, look)
 }
 
 test "after any orders, the look ahead is the same wherever she hides, and changes nothing" (
@@ -937,7 +792,7 @@ test "after any orders, the look ahead is the same wherever she hides, and chang
   for keys in ["p", "n", "l", "n", "L", end] {
     first.press(keys)
     second.press(keys)
-    expect first.runs == second.runs and first.zebra_cell() is none
+    expect first.runs == second.runs and first.cells_with(0, ['Z']).is_empty()
     expect first.count_matches_stripes() and first.stripes_are_in_place()
   }
 
@@ -961,13 +816,13 @@ test "nothing runs off the page in the look ahead, even with the longest times" 
   var player = Player(level: each(0..levels.all.size), size: large_terminal)
   seconds = levels.all[player.app.level].seconds
   for keys in ["pn", "p", "k\r++K\r\r", "p", "n", end, "p" + ".".repeat(seconds - 20), "pn", end] {
-    player.press_and_check_margins(keys)
+    press_and_check_margins(edit player, keys)
   }
 
   clock = page.clock(seconds)
   expect player.sees("Look ahead {clock} of {clock}")
 
-  player.press_and_check_margins("p\rp")
+  press_and_check_margins(edit player, "p\rp")
   expect player.sees("isn't sent yet") and player.sees("if you send off")
 }
 
@@ -1134,9 +989,6 @@ fn drawing_plan(wait: Size = 10, seed: Int = 1) -> Player {
   player
 }
 
-// Returns the two lines between the chart and the keys.
-fn Player.message(self) -> List<Text> { @screen.lines()[20..22].map(line => "{line.trim_end()}") }
-
 test "the look ahead says that a clean sweep counts a loop that isn't sent yet" {
   var player = drawing_plan()
   player.press("p")
@@ -1263,14 +1115,9 @@ test "q quits at once in a terminal that's too small, whether or not it has aske
   expect player.session.has_quit()
 }
 
-fn Player.send(edit self, event: tui.Event) {
-  @session.send_event(event)
-  @look()
-}
-
 // Returns what a player would be sorry to lose, in a drill or its look ahead.
-fn Player.work(self) -> (Drill, List<Stop>, Size, Cell, Bool, Size?) {
-  (search, showing): (Search, Size?) = match @app.screen {
+fn work_of(player: Player) -> (Drill, List<Stop>, Size, Cell, Bool, Size?) {
+  (search, showing): (Search, Size?) = match player.app.screen {
     :searching(current) => (current, none)
     :looking_ahead(kept, look) => (kept, some(look.showing))
     else => panic("no drill is under way")
@@ -1302,14 +1149,14 @@ test "in any drill or look ahead, no one key quits, and any other key after q on
   strayed.send(key)
   expect not strayed.session.has_quit()
 
-  work = player.work()
+  work = work_of(player)
   player.press("q")
   expect not player.session.has_quit() and player.sees(quit_question)
   player.send(key)
   expect player.session.has_quit() == (key is :key(:char('q'), :plain))
   if player.session.has_quit() { return }
   player.wait(500ms)
-  expect player.work() == work and not player.sees(quit_question)
+  expect work_of(player) == work and not player.sees(quit_question)
 }
 
 test "a paste or a resize doesn't answer the question" {
