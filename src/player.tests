@@ -151,3 +151,33 @@ pub fn Player.rows_walked(edit self, seconds: Int) -> Text {
 
   rows.join(" ")
 }
+
+// "The sweep" follows the first zoo's tip. It shuts in the pond, and sends P1 up the left and P2 up
+// the right. It comes clean at 0:59 if P1 waits 10 seconds at the top, and leaks with no wait.
+//
+// This draws it, and stops short of the Enter that would send off the patrol numbered `unsent`.
+pub fn drawing_sweep(wait: Size, seed: Int = 0, unsent: Int = 1) -> Player {
+  var player = Player(seed)
+  player.press_at([(8, 8), (14, 5), (20, 8)], "g")
+  for patrol in if unsent == 1 { [2, 1] } else { [1, 2] } {
+    player.press("{patrol}")
+    if patrol == 1 {
+      player.press_at([(2, 12), (2, 4), (14, 2)], "\r")
+      player.press("+".repeat(wait))
+      player.press_at([(9, 8)], "\r")
+    } else {
+      player.press_at([(26, 11), (21, 8), (26, 5), (14, 2), (19, 8)], "\r")
+    }
+
+    if patrol != unsent { player.press("\r") }
+  }
+
+  player
+}
+
+// Sends off the sweep, and runs it for this many seconds.
+pub fn after_sweep(seconds: Size, wait: Size = 10, seed: Int = 1) -> Player {
+  var player = drawing_sweep(wait, seed)
+  player.press("\r" + ".".repeat(seconds))
+  player
+}

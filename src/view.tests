@@ -4,9 +4,8 @@ import ./drill { Drill }
 import ./grid { Cell, cell_at }
 import ./helpers { stops_at }
 import ./levels
-import ./look_ahead { LookAhead }
 import ./paths { Stop }
-import ./player { Player, drill_keys, end, home }
+import ./player { Player, after_sweep, drawing_sweep, drill_keys, end, home }
 import ./search { Search }
 import ./timeline
 
@@ -288,8 +287,8 @@ test "the map shows the staff, the chosen route, the padlocks and what's watched
   )
 }
 
-// One patrol circles the alpacas, which she can easily get around.
-fn after_leaky_sweep() -> Player {
+// One patrol circles the alpacas until time runs out. She can easily get around it.
+fn after_circling_alpacas() -> Player {
   var player = Player()
   player.press("k\rkkkkkkhh\rHH\rJJ\r\r f")
   player.wait(48s)
@@ -348,7 +347,7 @@ test "calling it off reveals her, and r starts another drill" {
 }
 
 test "the replay shows her and the count in each second" {
-  var player = after_leaky_sweep()
+  var player = after_circling_alpacas()
   expect player.sees("Time ran out") and player.sees("Replay 8:00 of 8:00")
   player.press(home + "h")
   for shot in player.replay().film {
@@ -360,7 +359,7 @@ test "the replay shows her and the count in each second" {
 
 test "the replay's trail is where she has been, and each ! is where she has got through" {
   set_time_limit(120s)
-  var player = after_leaky_sweep()
+  var player = after_circling_alpacas()
   replay = player.replay()
   player.press(home)
   for now in 0..replay.film.size by 10 {
@@ -382,14 +381,14 @@ test "the replay's trail is where she has been, and each ! is where she has got 
 }
 
 test "the replay says whom she had spotted by the second that's showing" {
-  var player = after_leaky_sweep()
+  var player = after_circling_alpacas()
   expect player.sees("P1 spotted by her")
   player.press(home)
   expect player.sees("P1 not spotted yet") and not player.sees("spotted by her")
 }
 
 test "playing stops at the moment that she got through, and m goes back to it" {
-  var player = after_leaky_sweep()
+  var player = after_circling_alpacas()
   worst = player.replay().worst_slip else panic("she didn't slip")
   expect player.sees("Your sweep let her through at {page.clock(worst.second)}.")
   player.press(" ")
@@ -404,7 +403,7 @@ test "playing stops at the moment that she got through, and m goes back to it" {
 }
 
 test "n visits each slip in turn" {
-  var player = after_leaky_sweep()
+  var player = after_circling_alpacas()
   expect player.replay().slips.size > 1
   for slip in player.replay().slips {
     player.press("n")
@@ -413,7 +412,7 @@ test "n visits each slip in turn" {
 }
 
 test "the replay's chart points at the slips, and at the second that's showing" {
-  marks = after_leaky_sweep().screen.lines()[grid.rows + 2]
+  marks = after_circling_alpacas().screen.lines()[grid.rows + 2]
   expect marks.contains("!") and marks.find('^') == board.width - 1
 }
 
@@ -429,7 +428,7 @@ test "the chart in a drill has a bar for the count at each of its seconds so far
 }
 
 test "the replay's chart has a ! for each slip, and its commentary names who looked away" {
-  var player = after_leaky_sweep()
+  var player = after_circling_alpacas()
   replay = player.replay()
   var expected = tui.Frame.new((80, 24))
   for slip in replay.slips {
@@ -531,20 +530,6 @@ test "the request for a larger terminal is whole on a narrow one" {
   player = Player(size: (30, 10))
   expect player.screen.words().list().join(" ")
     == "Please make the terminal at least 80 by 24, or press q to quit."
-}
-
-// Shuts in the pond, sends the second patrol up the right, and draws the first one's loop up the
-// left with this wait at the top. Enter would send it off.
-fn drawing_sweep(wait: Size, seed: Int = 0) -> Player {
-  var player = Player(seed)
-  player.press_at([(8, 8), (14, 5), (20, 8)], "g")
-  player.press("2")
-  player.press_at([(26, 11), (21, 8), (26, 5), (14, 2), (19, 8), (19, 8)], "\r")
-  player.press("1")
-  player.press_at([(2, 12), (2, 4), (14, 2)], "\r")
-  player.press("+".repeat(wait))
-  player.press_at([(9, 8)], "\r")
-  player
 }
 
 test "p looks ahead from the present second, and a gate that's about to swing counts" {
@@ -722,37 +707,7 @@ test "the look ahead's chart runs from the present to its end, and marks the lea
   expect player.screen.lines()[18..20] == expected.text().lines()[18..20]
 }
 
-// Runs a copy of the drill with no more orders, and expects it to match until it's over.
-fn check_drill_follows(player: Player, look: LookAhead) {
-  var drill = player.search().drill
-  for scene in look.scenes {
-    expect Frozen.of(drill.scene) == scene
-    if drill.outcome is not none { return }
-    drill.advance()
-  }
-}
-
-test "after any orders, the drill matches the look ahead until she's found" (
-  seed: Int,
-  level: u8,
-  choices: [u8; 25],
-) {
-  set_time_limit(120s)
-  var player = Player(seed, level % levels.all.size)
-  player.press_drill_keys(choices)
-  if not player.is_searching() { return }
-
-  player.press("p")
-  look = player.look_ahead()
-  player.press("p")
-  if player.search().orders.stops.first() is some(stop) {
-    player.press_at([(grid.column_of(stop.cell), grid.row_of(stop.cell))], "\r")
-  }
-
-  check_drill_follows(player, look)
-}
-
-test "after any orders, doing just what the look ahead says leads to what it shows" (
+test "after any orders, doing just what the look ahead says leads to what it shows, until she's found" (
   seed: Int,
   level: u8,
   choices: [u8; 25],
@@ -765,14 +720,19 @@ test "after any orders, doing just what the look ahead says leads to what it sho
   player.press("p")
   (look, said) = (player.look_ahead(), player.message()[1])
   player.press("p")
-  if not said.contains("if you give no more orders") {
-    orders = player.search().orders
+  orders = player.search().orders
+  expect said.contains("if you give no more orders") == orders.stops.is_empty()
+  if orders.stops.first() is some(stop) {
     expect said.contains("if you send off P{orders.selected + 1}'s new loop now")
-    cell = orders.stops[0].cell
-    player.press_at([(grid.column_of(cell), grid.row_of(cell))], "\r")
+    player.press_at([(grid.column_of(stop.cell), grid.row_of(stop.cell))], "\r")
   }
 
-  check_drill_follows(player, look)
+  var drill = player.search().drill
+  for scene in look.scenes {
+    expect Frozen.of(drill.scene) == scene
+    if drill.outcome is not none { return }
+    drill.advance()
+  }
 }
 
 test "after any orders, the look ahead is the same wherever she hides, and changes nothing" (
@@ -977,20 +937,8 @@ test "a lookout who passes over their post while walking back isn't said to be c
   }
 }
 
-// The owner's plan, which is the same sweep with the first patrol sent off before the second's loop
-// is drawn. It lacks only the Enter that would send that one off.
-fn drawing_plan(wait: Size = 10, seed: Int = 1) -> Player {
-  var player = Player(seed)
-  player.press_at([(8, 8), (14, 5), (20, 8)], "g")
-  player.press_at([(2, 12), (2, 4), (14, 2)], "\r")
-  player.press("+".repeat(wait))
-  player.press_at([(9, 8)], "\r\r2")
-  player.press_at([(26, 11), (21, 8), (26, 5), (14, 2), (19, 8)], "\r")
-  player
-}
-
 test "the look ahead says that a clean sweep counts a loop that isn't sent yet" {
-  var player = drawing_plan()
+  var player = drawing_sweep(wait: 10, seed: 1, unsent: 2)
   player.press("p")
   expect player.message() == [
     "Clean at 0:59 (P2's loop isn't sent yet)",
@@ -1003,7 +951,7 @@ test "the look ahead says that a clean sweep counts a loop that isn't sent yet" 
 }
 
 test "the look ahead names a stray half-drawn loop that spoils a sweep" {
-  var player = drawing_plan()
+  var player = drawing_sweep(wait: 10, seed: 1, unsent: 2)
   player.press("\r1")
   player.press_at([(14, 11)], "\r\r\rup")
   expect player.message()[0]
@@ -1014,16 +962,9 @@ test "the look ahead names a stray half-drawn loop that spoils a sweep" {
   expect player.message()[0] == "Clean at 0:59"
 }
 
-// Gives the owner's plan, and runs it for this many seconds.
-fn after_plan(seconds: Size, wait: Size = 10, seed: Int = 1) -> Player {
-  var player = drawing_plan(wait, seed)
-  player.press("\r" + ".".repeat(seconds))
-  player
-}
-
 test "a slip just before she's found isn't the moment, though n goes to it" {
   set_time_limit(120s)
-  var player = after_plan(280, wait: 0, seed: 6)
+  var player = after_sweep(280, wait: 0, seed: 6)
   expect player.sees("A CLEAN SWEEP! You found her at 4:40")
   expect player.message()[1] == "Your sweep let her through at 3:46. Press m to see that moment."
   player.press("m")
@@ -1033,7 +974,7 @@ test "a slip just before she's found isn't the moment, though n goes to it" {
 }
 
 test "if her only slip was just before she's found, there's no moment" {
-  var player = after_plan(44)
+  var player = after_sweep(44)
   expect player.sees("FOUND HER at 0:44")
   expect player.message()[1]
     == "She slipped onto searched ground at 0:36, but you found her soon after."
@@ -1050,11 +991,11 @@ test "if her only slip was just before she's found, there's no moment" {
 }
 
 test "every slip counts if she got away, and an earlier one counts if she's found" {
-  var called_off = after_plan(40)
+  var called_off = after_sweep(40)
   called_off.press("X")
   expect called_off.sees("Your sweep let her through at 0:36.")
 
-  found = after_plan(44, seed: 2)
+  found = after_sweep(44, seed: 2)
   expect found.sees("FOUND HER at 0:44")
   expect found.replay().slips.map(slip => slip.second) == [25, 36]
   expect found.sees("Your sweep let her through at 0:25.")
@@ -1063,7 +1004,7 @@ test "every slip counts if she got away, and an earlier one counts if she's foun
 const send_or_drop = "Send this loop off with Enter on a stop, or drop it with Esc."
 
 test "while a loop is half drawn, choosing anybody else is refused" {
-  var player = drawing_plan()
+  var player = drawing_sweep(wait: 10, seed: 1, unsent: 2)
   player.press(each("\t", "1", "3"))
   expect player.message() == [send_or_drop, ""] and player.sees("P2 standing <")
   expect player.search().orders.stops.size == 5
@@ -1072,7 +1013,7 @@ test "while a loop is half drawn, choosing anybody else is refused" {
 }
 
 test "choosing the patrol whose loop is half drawn isn't refused, and keeps its stops" {
-  var player = drawing_plan()
+  var player = drawing_sweep(wait: 10, seed: 1, unsent: 2)
   before = copy player.app
   player.press(each("2", "\t2"))
   expect player.app == before and not player.sees(send_or_drop)
@@ -1081,7 +1022,7 @@ test "choosing the patrol whose loop is half drawn isn't refused, and keeps its 
 const quit_question = "Press q again to quit, or any other key to stay."
 
 test "q pauses the drill or its look ahead and asks, and only a second q quits" {
-  var player = drawing_plan()
+  var player = drawing_sweep(wait: 10, seed: 1, unsent: 2)
   player.press(" q")
   player.wait(1s)
   expect not player.session.has_quit() and player.message() == [quit_question, ""]
