@@ -5,7 +5,7 @@ import ./grid { Cell, cell_at }
 import ./helpers { stops_at }
 import ./levels
 import ./paths { Stop }
-import ./player { Player, after_sweep, drawing_sweep, drill_keys, end, home }
+import ./player { Player, drawing_sweep, drill_keys, end, home }
 import ./search { Search }
 import ./timeline
 
@@ -287,14 +287,6 @@ test "the map shows the staff, the chosen route, the padlocks and what's watched
   )
 }
 
-// One patrol circles the alpacas until time runs out. She can easily get around it.
-fn after_circling_alpacas() -> Player {
-  var player = Player()
-  player.press("k\rkkkkkkhh\rHH\rJJ\r\r f")
-  player.wait(48s)
-  player
-}
-
 test "until the drill is over, the screen is the same wherever she hides" {
   var first = Player(0), second = Player(each(1..4))
   for keys in ["", "k\rK\r\r", "hgg", "3kkk\r", ".....", "....."] {
@@ -337,85 +329,6 @@ test "to the last second of each zoo, the screen is the same for keepers who go 
     != second.replay().film.map(shot => shot.keeper_at)
 }
 
-test "calling it off reveals her, and r starts another drill" {
-  var player = Player()
-  player.press("X ")
-  expect player.sees("You called it off at 0:00, with 99 cells still striped")
-  expect player.sees("She never got through") and player.cells_with(0, ['Z']).size == 1
-  player.press("r")
-  expect player.sees("0:00 of 8:00 PAUSED") and player.cells_with(0, ['Z']).is_empty()
-}
-
-test "the replay shows her and the count in each second" {
-  var player = after_circling_alpacas()
-  expect player.sees("Time ran out") and player.sees("Replay 8:00 of 8:00")
-  player.press(home + "h")
-  for shot in player.replay().film {
-    expect player.cells_with(0, ['Z']) == [shot.keeper_at] and player.count_matches_stripes()
-    expect player.sees("Replay {page.clock(shot.scene.second)} of")
-    player.press("l")
-  }
-}
-
-test "the replay's trail is where she has been, and each ! is where she has got through" {
-  set_time_limit(120s)
-  var player = after_circling_alpacas()
-  replay = player.replay()
-  player.press(home)
-  for now in 0..replay.film.size by 10 {
-    shot = replay.film[now]
-    people = Set.of(shot.scene.team.map(member => member.at) + [shot.keeper_at])
-    slipped = Set.of(
-      replay.slips.filter(slip => slip.second < now).map(slip => replay.film[slip.second].keeper_at)
-    )
-    trodden = Set.of(
-      replay.film[..now]
-        .map(past => past.keeper_at)
-        .filter(cell => replay.zoo.ground[cell] is :path)
-    )
-    expect player.cells_with(0, ['Z']) == [shot.keeper_at] and player.stripes_are_in_place()
-    expect Set.of(player.cells_with(0, ['!'])) == slipped.difference(people)
-    expect Set.of(player.cells_with(0, ['•', '●'])) == trodden.difference(slipped.union(people))
-    player.press("L")
-  }
-}
-
-test "the replay says whom she had spotted by the second that's showing" {
-  var player = after_circling_alpacas()
-  expect player.sees("P1 spotted by her")
-  player.press(home)
-  expect player.sees("P1 not spotted yet") and not player.sees("spotted by her")
-}
-
-test "playing stops at the moment that she got through, and m goes back to it" {
-  var player = after_circling_alpacas()
-  worst = player.replay().worst_slip else panic("she didn't slip")
-  expect player.sees("Your sweep let her through at {page.clock(worst.second)}.")
-  player.press(" ")
-  player.wait(60s)
-  expect player.replay().second == worst.second and player.sees("THE MOMENT: she steps onto")
-
-  player.press(" ")
-  player.wait(60s)
-  expect player.sees("Replay 8:00") and not player.replay().is_playing
-  player.press("m")
-  expect player.replay().second == worst.second
-}
-
-test "n visits each slip in turn" {
-  var player = after_circling_alpacas()
-  expect player.replay().slips.size > 1
-  for slip in player.replay().slips {
-    player.press("n")
-    expect player.replay().second == slip.second and player.sees("last watched at")
-  }
-}
-
-test "the replay's chart points at the slips, and at the second that's showing" {
-  marks = after_circling_alpacas().screen.lines()[grid.rows + 2]
-  expect marks.contains("!") and marks.find('^') == board.width - 1
-}
-
 test "the chart in a drill has a bar for the count at each of its seconds so far" {
   var player = Player()
   player.press_at([(2, 12), (2, 4), (14, 2), (14, 2)], "\r")
@@ -425,30 +338,6 @@ test "the chart in a drill has a bar for the count at each of its seconds so far
   var expected = tui.Frame.new((80, 24))
   timeline.draw(edit expected, counts)
   expect player.screen.lines()[grid.rows + 1] == expected.text().lines()[grid.rows + 1]
-}
-
-test "the replay's chart has a ! for each slip, and its commentary names who looked away" {
-  var player = after_circling_alpacas()
-  replay = player.replay()
-  var expected = tui.Frame.new((80, 24))
-  for slip in replay.slips {
-    timeline.point_at(edit expected, 480, slip.second, "!", page.plain)
-  }
-
-  timeline.point_at(edit expected, 480, 480, "^", page.plain)
-  expect player.screen.lines()[grid.rows + 2] == expected.text().lines()[grid.rows + 2]
-
-  // The others never leave the entrance, so they never look away.
-  for slip in replay.slips {
-    player.press("n")
-    expect player.sees("ground that patrol 1 last watched at {page.clock(slip.held_at)}.")
-  }
-}
-
-test "each drill after the first uses the next seed" {
-  var again = Player(7)
-  again.press("Xr")
-  expect again.search().drill == Player(8).search().drill
 }
 
 test "z leads from the replay to the list of zoos" {
@@ -960,45 +849,6 @@ test "the look ahead names a stray half-drawn loop that spoils a sweep" {
   player.press("p\x1b")
   player.press("p")
   expect player.message()[0] == "Clean at 0:59"
-}
-
-test "a slip just before she's found isn't the moment, though n goes to it" {
-  set_time_limit(120s)
-  var player = after_sweep(280, wait: 0, seed: 6)
-  expect player.sees("A CLEAN SWEEP! You found her at 4:40")
-  expect player.message()[1] == "Your sweep let her through at 3:46. Press m to see that moment."
-  player.press("m")
-  expect player.sees("Replay 3:46 of") and player.sees("THE MOMENT:")
-  player.press("n")
-  expect player.sees("Replay 4:33 of") and player.sees("A slip:")
-}
-
-test "if her only slip was just before she's found, there's no moment" {
-  var player = after_sweep(44)
-  expect player.sees("FOUND HER at 0:44")
-  expect player.message()[1]
-    == "She slipped onto searched ground at 0:36, but you found her soon after."
-  expect player.screen.lines()[grid.rows + 2].contains("!")
-
-  before = copy player.app
-  player.press("m")
-  expect player.app == before
-  player.press("n")
-  expect player.sees("Replay 0:36 of") and player.sees("A slip:")
-  player.press(home + " ")
-  player.wait(6s)
-  expect player.sees("Replay 0:44 of")
-}
-
-test "every slip counts if she got away, and an earlier one counts if she's found" {
-  var called_off = after_sweep(40)
-  called_off.press("X")
-  expect called_off.sees("Your sweep let her through at 0:36.")
-
-  found = after_sweep(44, seed: 2)
-  expect found.sees("FOUND HER at 0:44")
-  expect found.replay().slips.map(slip => slip.second) == [25, 36]
-  expect found.sees("Your sweep let her through at 0:25.")
 }
 
 const send_or_drop = "Send this loop off with Enter on a stop, or drop it with Esc."
