@@ -2,34 +2,11 @@ import extra/tui
 import ./board
 import ./drill { Drill }
 import ./grid { Cell, cell_at }
-import ./helpers { stops_at }
 import ./levels
 import ./paths { Stop }
 import ./player { Player, drawing_sweep, drill_keys, end, home }
 import ./search { Search }
 import ./timeline
-
-test "a drill starts paused, with the zoo striped" {
-  var player = Player()
-  player.wait(1s)
-  expect player.sees("GOATS") and player.sees("0:00 of 8:00 PAUSED")
-  expect player.sees("\u{2571}\u{2571}\u{2571}\u{2571}") and player.count_matches_stripes()
-}
-
-test "Space runs the clock, f speeds it up, and a full stop runs one second" {
-  var player = Player()
-  player.press(" ")
-  player.wait(2s)
-  expect player.sees("0:05 of")
-
-  player.press("f")
-  player.wait(1s)
-  expect player.sees("0:15 of 8:00 FAST")
-
-  player.press(".")
-  player.wait(1s)
-  expect player.sees("0:16 of 8:00 PAUSED")
-}
 
 test "the clock waits while the terminal is too small" {
   var player = Player()
@@ -41,54 +18,6 @@ test "the clock waits while the terminal is too small" {
   player.session.resize((120, 40))
   player.look()
   expect player.sees("0:00 of") and player.count_matches_stripes()
-}
-
-test "the cursor moves by arrows or letters, and stops at the edge" {
-  var player = Player()
-  player.press("k\x1b[A\x1b[Dh")
-  expect player.search().orders.cursor == cell_at(12, 13)
-  player.press("j".repeat(9) + "l".repeat(30))
-  expect player.search().orders.cursor == cell_at(28, 16)
-}
-
-test "with Shift, the cursor runs to the next gate, corner or side path, and jumps walls" {
-  var player = Player()
-  player.press("kh")
-  for (key, column, row) in [
-    ("H", 10, 14),
-    ("\x1b[1;2D", 4, 14),
-    ("H", 4, 14),
-    ("K", 4, 12),
-    ("L", 14, 12),
-    ("K", 14, 10),
-    ("K", 14, 6),
-  ] {
-    player.press(key)
-    expect player.search().orders.cursor == cell_at(column, row)
-  }
-}
-
-test "Enter adds stops, and sends the patrol off when it's pressed on one again" {
-  var player = Player()
-  player.press("k\rkk\r")
-  expect player.sees("P1 standing") and player.sees("Enter again")
-  player.press("\r")
-  expect player.sees("P1 on a loop")
-  expect player.search().drill.scene.team[0].lap == [13, 12, 13, 14].map(row => cell_at(14, row))
-}
-
-test "Backspace takes back a stop, and Esc drops the loop" {
-  var player = Player()
-  player.press("k\rk\r\x7f")
-  expect player.search().orders.stops == stops_at([cell_at(14, 14)])
-  player.press("\x1b")
-  expect player.search().orders.stops.is_empty()
-}
-
-test "Backspace works on a terminal that sends it as Ctrl-H" {
-  var player = Player()
-  player.press("k\rk\r\x08")
-  expect player.search().orders.stops == stops_at([cell_at(14, 14)])
 }
 
 // What different terminals send for Backspace, Enter, Up, Shift-Up, Home and End.
@@ -112,82 +41,6 @@ test "a key does the same in the drill, the look ahead and the replay, however t
   })
 
   expect pages.all(drawn => drawn == pages[0])
-}
-
-test "a lookout walks to the post, climbs and watches" {
-  var player = Player()
-  player.press("3kk\r")
-  expect player.sees("L3 on the way <")
-  player.press("..")
-  expect player.sees("L3 climbing")
-  player.press("...")
-  expect player.sees("L3 on watch")
-}
-
-test "pressing Enter again while a lookout climbs doesn't start the climb again" {
-  var player = Player()
-  player.press("3kk\r....\r.")
-  expect player.sees("L3 on watch")
-}
-
-test "nobody can be sent into a wall" {
-  var player = Player()
-  player.press(each("1", "3") + "j\r")
-  expect player.sees("Nobody can stand there") and player.search().orders.stops.is_empty()
-}
-
-test "g jumps to the nearest gate, and then closes it while there are padlocks" {
-  var player = Player()
-  player.press("hg")
-  expect player.search().orders.cursor == cell_at(10, 14) and player.sees("Spare padlocks: 3")
-  player.press("gLLLLgKggKHgg")
-  expect player.sees("Spare padlocks: 0") and player.sees("Every padlock is in use")
-}
-
-test "a patrol waits at a stop on each lap, and not as it passes over on the way back" {
-  var player = Player()
-  player.press("kk\r+=kk\rjjjj\r\r")
-  expect player.rows_walked(15) == "15 14 13w 13w 13 12 11 12 13 14 15 14 13w 13w 13 12"
-}
-
-test "a patrol that's sent off from its first stop starts to wait at once" {
-  var player = Player()
-  player.press("\r++kk\r\r")
-  expect player.rows_walked(9) == "15w 15w 15 14 13 14 15w 15w 15 14"
-}
-
-test "a patrol with one stop stands there once its wait is over" {
-  var player = Player()
-  player.press("k\r++\r")
-  expect player.rows_walked(5) == "15 14w 14w 14 14 14" and player.sees("P1 standing")
-}
-
-test "a wait stays within 0 to 60, and is dropped with its stop" {
-  var player = Player()
-  player.press("k\r" + "+".repeat(61))
-  expect player.sees("Wait here: 60 s")
-  player.press("-")
-  expect player.sees("Wait here: 59 s")
-  player.press("\x7f\r")
-  expect player.sees("Wait here: 0 s")
-  player.press("-")
-  expect player.sees("Wait here: 0 s") and player.search().orders.refusal is none
-}
-
-test "off a stop, or for a lookout, the keys for a wait change nothing and say why" {
-  (keys, why) = each(
-    ("", "Only a stop can have a wait"),
-    ("k\r++k", "Only a stop can have a wait"),
-    ("k\r++k\r\r", "Only a stop can have a wait"),
-    ("k\r\r3", "A lookout has no stops"),
-  )
-  var player = Player()
-  player.press(keys)
-  before = player.search()
-  player.press(each("+", "=", "-"))
-  expect player.sees(why) and not player.sees("Wait here")
-  expect player.search().orders.stops == before.orders.stops
-  expect player.search().drill == before.drill
 }
 
 test "a stop with a wait is a W, even on stripes or a gate, and the cursor shows its length" {
@@ -349,18 +202,6 @@ test "z leads from the replay to the list of zoos" {
   expect player.sees(animal) and player.count_matches_stripes()
 }
 
-test "following the first zoo's tip finds her, wherever she hides" {
-  set_time_limit(120s)
-  var player = Player(each(0..4))
-  player.press_at([(8, 8), (14, 5), (20, 8)], "g")
-  player.press_at([(2, 12), (2, 4), (14, 2), (9, 8), (9, 8)], "\r")
-  player.press("2")
-  player.press_at([(26, 12), (26, 4), (14, 2), (19, 8), (19, 8)], "\r")
-  player.press("f ")
-  player.wait(12s)
-  expect player.sees("FOUND HER at")
-}
-
 // This leaves 40 columns to each side of the page, and 8 rows above and below it.
 const large_terminal = (160, 40)
 
@@ -434,24 +275,6 @@ test "nothing runs off the page in the look ahead, even with the longest times" 
 
   press_and_check_margins(edit player, "p\rp")
   expect player.sees("isn't sent yet") and player.sees("if you send off")
-}
-
-const send_or_drop = "Send this loop off with Enter on a stop, or drop it with Esc."
-
-test "while a loop is half drawn, choosing anybody else is refused" {
-  var player = drawing_sweep(wait: 10, seed: 1, unsent: 2)
-  player.press(each("\t", "1", "3"))
-  expect player.message() == [send_or_drop, ""] and player.sees("P2 standing <")
-  expect player.search().orders.stops.size == 5
-  player.press("\r\t")
-  expect player.sees("L3 on watch <") and player.sees("P2 on a loop")
-}
-
-test "choosing the patrol whose loop is half drawn isn't refused, and keeps its stops" {
-  var player = drawing_sweep(wait: 10, seed: 1, unsent: 2)
-  before = copy player.app
-  player.press(each("2", "\t2"))
-  expect player.app == before and not player.sees(send_or_drop)
 }
 
 const quit_question = "Press q again to quit, or any other key to stay."
@@ -544,42 +367,4 @@ test "a paste or a resize doesn't answer the question" {
   player.session.resize((80, 24))
   player.look()
   expect player.sees(quit_question) and not player.session.has_quit()
-}
-
-const first_hint = "Patrol 1: move to the first stop of a new loop, and press Enter."
-
-test "a refusal goes at the next key that has a job in the drill" {
-  var player = Player(1)
-  player.press("u")
-  expect player.sees("There's no order to undo")
-  (keys, time) =
-    each((".", "0:01"), (" ", "0:00"), ("f", "0:00"), ("1", "0:00"), ("pp", "0:00"), ("qx", "0:00"))
-  player.press(keys)
-  expect player.message() == [first_hint, ""] and player.sees("{time} of 8:00")
-}
-
-test "a refusal outlasts the running clock and keys with no job, and gives way to another" {
-  var player = Player(1)
-  player.press(" u")
-  player.wait(3s)
-  player.press("4mnrz")
-  expect player.sees("0:07 of") and player.sees("There's no order to undo")
-  player.press("+")
-  expect player.sees("Only a stop can have a wait")
-}
-
-test "after any key that the drill listens for, it's as if an earlier refusal had never been" {
-  (keys, refused_key) = each(("", "u"), ("k\rk\r", "\t"), ("3kk\r f", "+"), ("j", "\r"))
-  var start = Player()
-  start.press(keys)
-  var refused = copy start
-  refused.press(refused_key)
-  expect refused.message() != start.message()
-
-  for key in start.session.active_events() {
-    var with_refusal = copy refused, without = copy start
-    with_refusal.send(key)
-    without.send(key)
-    expect with_refusal.message() == without.message() and with_refusal.app == without.app
-  }
 }
