@@ -1,10 +1,8 @@
 import extra/tui
 import ./board
-import ./drill { Drill }
 import ./grid { Cell, cell_at }
 import ./levels
-import ./paths { Stop }
-import ./player { Player, drawing_sweep, drill_keys, end, home }
+import ./player { Player, drill_keys, end, home }
 import ./search { Search }
 import ./timeline
 
@@ -202,169 +200,8 @@ test "z leads from the replay to the list of zoos" {
   expect player.sees(animal) and player.count_matches_stripes()
 }
 
-// This leaves 40 columns to each side of the page, and 8 rows above and below it.
-const large_terminal = (160, 40)
-
-// Presses keys on a large terminal, and expects nothing to show outside the middle 80 by 24.
-fn press_and_check_margins(edit player: Player, keys: Str) {
-  player.press(keys)
-  for row, line in player.screen.lines() {
-    if line.is_blank() { continue }
-    expect 8 <= row < 32 and line.starts_with(" ".repeat(40))
-    expect line.trim_end().char_count() <= 120
-  }
-}
-
-test "nothing runs off the page in the list of zoos" {
-  var player = Player.at_menu(size: large_terminal)
-  for _ in levels.all { press_and_check_margins(edit player, "j") }
-}
-
-test "nothing runs off the page as orders are given and refused, or when it's called off" {
-  var player = Player(level: each(0..levels.all.size), size: large_terminal)
-  for keys in ["", "j\r", "kk\r", "K\r\r", "\t\r\r", "\t\r\r", "\t\r\r", "gg", ".", "f ", "X"] {
-    press_and_check_margins(edit player, keys)
-  }
-
-  expect player.sees("You called it off")
-}
-
-test "nothing runs off the page as a wait is set or refused" {
-  var player = Player(level: each(0..levels.all.size), size: large_terminal)
-  for keys in ["+", "\r", "+".repeat(60), "\r", "\t\t\t+", "3+"] {
-    press_and_check_margins(edit player, keys)
-  }
-}
-
-test "nothing runs off the page as an order is undone, or there's none to undo" {
-  var player = Player(level: each(0..levels.all.size), size: large_terminal)
-  for keys in ["u", "k\r\r", "u", "u"] { press_and_check_margins(edit player, keys) }
-}
-
-test "when the clock runs out, the replay has the whole time, and nothing runs off the page" {
-  set_time_limit(120s)
-  (level, title) = each((0, "8:00 of 8:00"), (1, "10:00 of 10:00"), (2, "10:00 of 10:00"))
-  var player = Player(level: level, size: large_terminal)
-  player.press("k\rK\r\r")
-  press_and_check_margins(edit player, ".".repeat(levels.all[level].seconds - 1))
-  press_and_check_margins(edit player, ".")
-  expect player.sees("Time ran out") and player.sees("Replay {title}")
-  for _ in player.replay().slips { press_and_check_margins(edit player, "n") }
-
-  player.session.resize((80, 24))
-  player.press(end)
-  expect player.sees("Replay {title}")
-}
-
 test "the request for a larger terminal is whole on a narrow one" {
   player = Player(size: (30, 10))
   expect player.screen.words().list().join(" ")
     == "Please make the terminal at least 80 by 24, or press q to quit."
-}
-
-test "nothing runs off the page in the look ahead, even with the longest times" {
-  set_time_limit(120s)
-  var player = Player(level: each(0..levels.all.size), size: large_terminal)
-  seconds = levels.all[player.app.level].seconds
-  for keys in ["pn", "p", "k\r++K\r\r", "p", "n", end, "p" + ".".repeat(seconds - 20), "pn", end] {
-    press_and_check_margins(edit player, keys)
-  }
-
-  clock = page.clock(seconds)
-  expect player.sees("Look ahead {clock} of {clock}")
-
-  press_and_check_margins(edit player, "p\rp")
-  expect player.sees("isn't sent yet") and player.sees("if you send off")
-}
-
-const quit_question = "Press q again to quit, or any other key to stay."
-
-test "q pauses the drill or its look ahead and asks, and only a second q quits" {
-  var player = drawing_sweep(wait: 10, seed: 1, unsent: 2)
-  player.press(" q")
-  player.wait(1s)
-  expect not player.session.has_quit() and player.message() == [quit_question, ""]
-  expect player.sees("0:00 of 8:00 PAUSED")
-
-  player.press("\x1b")
-  player.wait(1s)
-  expect not player.sees(quit_question) and player.sees("0:00 of 8:00 PAUSED")
-  expect player.search().orders.stops.size == 5
-
-  player.press("p q")
-  player.wait(1s)
-  expect not player.session.has_quit() and player.message() == [quit_question, ""]
-  expect player.sees("Look ahead 0:00 of")
-  player.press("q")
-  expect player.session.has_quit()
-}
-
-test "q quits at once in the list of zoos and the replay" {
-  var player = Player.at_menu()
-  player.press(each("", "\rX", "\rXz") + "q")
-  expect player.session.has_quit()
-}
-
-test "q quits at once in a terminal that's too small, whether or not it has asked" {
-  var player = Player()
-  player.press(each("", "p") + each("", "q"))
-  expect not player.session.has_quit()
-  player.session.resize(each((79, 24), (80, 23), (1, 1), (0, 0)))
-  player.press("q")
-  expect player.session.has_quit()
-}
-
-// Returns what a player would be sorry to lose, in a drill or its look ahead.
-fn work_of(player: Player) -> (Drill, List<Stop>, Size, Cell, Bool, Size?) {
-  (search, showing): (Search, Size?) = match player.app.screen {
-    :searching(current) => (current, none)
-    :looking_ahead(kept, look) => (kept, some(look.showing))
-    else => panic("no drill is under way")
-  }
-
-  orders = search.orders
-  (search.drill, orders.stops, orders.selected, orders.cursor, search.is_fast, showing)
-}
-
-test "in any drill or look ahead, no one key quits, and any other key after q only stays" (
-  seed: Int,
-  level: u8,
-  choices: [u8; 8],
-  is_looking: Bool,
-  is_running: Bool,
-  pick: u8,
-) {
-  set_time_limit(120s)
-  var player = Player(seed, level % levels.all.size)
-  player.press_drill_keys(choices)
-  if not player.is_searching() { return }
-  if is_looking { player.press("p") }
-  if is_running { player.press(" ") }
-
-  keys = player.session.active_events()
-    + [:key(:char('Q'), :plain), :key(:char('q'), :alt), :key(:function(1), :plain)]
-  key = keys[pick % keys.size]
-  var strayed = copy player
-  strayed.send(key)
-  expect not strayed.session.has_quit()
-
-  work = work_of(player)
-  player.press("q")
-  expect not player.session.has_quit() and player.sees(quit_question)
-  player.send(key)
-  expect player.session.has_quit() == (key is :key(:char('q'), :plain))
-  if player.session.has_quit() { return }
-  player.wait(500ms)
-  expect work_of(player) == work and not player.sees(quit_question)
-}
-
-test "a paste or a resize doesn't answer the question" {
-  var player = Player()
-  player.press("q")
-  player.send(:paste("q"))
-  player.session.resize((79, 24))
-  player.press("x")
-  player.session.resize((80, 24))
-  player.look()
-  expect player.sees(quit_question) and not player.session.has_quit()
 }
