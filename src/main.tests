@@ -33,6 +33,15 @@ test "one q doesn't end a drill or its look ahead, and Ctrl-C does, even at the 
   expect main() == 130
 }
 
+test "Ctrl-Z suspends a drill, but not at the question" {
+  run_as_written()
+  (keys, suspensions) = each(("\r\x1a", 1), ("\rq\x1a", 0))
+  Stdin.after(1s, keys)
+  Stdin.after(2s, "qq")
+  expect main() == 0
+  expect Terminal.set_input_mode.calls.count(call => call.args.mode is :stopped) == suspensions
+}
+
 test "Ctrl-C isn't a success" {
   run_as_written()
   Stdin.after(1s, "\x03")

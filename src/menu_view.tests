@@ -8,3 +8,11 @@ test "z leads from the replay to the list of zoos" {
   player.press(keys + "\r")
   expect player.sees(animal) and player.count_matches_stripes()
 }
+
+test "the list opens at the last drill's zoo, and shows the tip for the one that's chosen" {
+  var player = Player(1, level: 1)
+  player.press("Xz")
+  expect player.sees("One patrol can chase her around a pen all day. It takes two to close a ring.")
+  player.press("j")
+  expect player.sees("A lookout sees across water, and can hold several boardwalks at once.")
+}

@@ -14,6 +14,8 @@ import ./view
 pub const home = "\x1b[H"
 pub const end = "\x1b[F"
 
+pub const first_hint = "Patrol 1: move to the first stop of a new loop, and press Enter."
+
 // These give orders and run the clock, and don't call the drill off.
 pub const drill_keys = [
   "h", "j", "k", "l", "K", "H", "L", "J", "\r", "\r\r", "\t", "g", "gg", "\x7f", ".", ".....",

@@ -86,6 +86,15 @@ test "in any drill or look ahead, no one key quits, and any other key after q on
   expect work_of(player) == work and not player.sees(quit_question)
 }
 
+test "Ctrl-Z and Ctrl-L only take the question away" {
+  var player = Player(1)
+  before = copy player
+  player.press("q")
+  expect player.sees(quit_question)
+  player.press(each("\x1a", "\x0c"))
+  expect player.app == before.app and player.runs == before.runs
+}
+
 test "a paste or a resize doesn't answer the question" {
   var player = Player()
   player.press("q")

@@ -1,4 +1,5 @@
 import ./drill { Drill }
+import ./grid { cell_at }
 import ./helpers { stops_at }
 import ./levels { Level }
 import ./player { Player, after_sweep, home }
@@ -69,6 +70,16 @@ test "the replay's trail is where she has been, and each ! is where she has got 
     expect Set.of(player.cells_with(0, ['•', '●'])) == trodden.difference(slipped.union(people))
     player.press("L")
   }
+}
+
+test "the last twelve seconds of her trail are fresh" {
+  var player = after_sweep(44)
+  expect player.sees("FOUND HER at 0:44")
+  player.press(home + "LL")
+  expect player.sees("Replay 0:20 of") and player.cells_with(0, ['Z']) == [cell_at(16, 2)]
+  expect player.cells_with(0, ['●']) == List.filled_by(12, i => cell_at(4 + i, 2))
+  expect player.replay().film[20 - 13].keeper_at == cell_at(4, 3)
+  expect player.glyphs_at(4, 3)[0] == '•'
 }
 
 test "the replay says whom she had spotted by the second that's showing" {
@@ -163,6 +174,16 @@ test "a gate that was opened again gets the blame" {
     == "THE MOMENT: she walks through a gate that you had closed until 0:05."
 }
 
+test "a lookout who left their post gets the blame" {
+  var player = Player(1)
+  player.press("3")
+  player.press_at([(14, 2)], "\r" + ".".repeat(20))
+  player.press_at([(14, 15)], "\r" + ".".repeat(100) + "Xm")
+  expect player.sees("Replay 0:33 of 2:00") and player.cells_with(0, ['Z']) == [cell_at(13, 6)]
+  expect player.message()[1]
+    == "THE MOMENT: she steps onto ground that lookout 3 last watched at 0:24."
+}
+
 test "a slip just before she's found isn't the moment, though n goes to it" {
   set_time_limit(120s)
   var player = after_sweep(280, wait: 0, seed: 6)
@@ -206,4 +227,18 @@ test "each drill after the first uses the next seed" {
   var again = Player(7)
   again.press("Xr")
   expect again.search().drill == Player(8).search().drill
+}
+
+test "r drills again in the same zoo, paused, at the usual speed and with the first patrol chosen" {
+  var player = Player(1, level: 1)
+  expect player.sees("1-4 choose staff")
+  player.press("4")
+  expect player.message() == ["Lookout 4: move to a spot with a long view, and press Enter.", ""]
+
+  player.press("f Xr")
+  expect player.sees("Savanna Walk") and player.sees("0:00 of 10:00 PAUSED")
+  expect player.sees("P1 standing <")
+  player.press(" ")
+  player.wait(2s)
+  expect player.sees("0:05 of 10:00") and not player.sees("FAST")
 }

@@ -1,6 +1,4 @@
-import ./player { Player }
-
-const first_hint = "Patrol 1: move to the first stop of a new loop, and press Enter."
+import ./player { Player, first_hint }
 
 test "a drill starts paused, with the zoo striped" {
   var player = Player()

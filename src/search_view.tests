@@ -1,6 +1,6 @@
 import ./grid { cell_at }
 import ./levels
-import ./player { Player, drill_keys }
+import ./player { Player, drill_keys, first_hint }
 
 // Returns what the left half of a path or a gateway may show, when no loop is being drawn.
 fn fitting_glyphs(search: Search, cell: Cell) -> List<Char> {
@@ -45,6 +45,34 @@ test "the map shows the staff, the chosen route, the padlocks and what's watched
   expect [cell_at(9, 8), cell_at(19, 8)].any(
     cell => not scene.striped[cell] and not scene.watched[cell]
   )
+}
+
+test "the loop that's being drawn is dotted as far as the cursor, unless that's in a wall" {
+  var player = Player(1)
+  player.press_at([(14, 13)], "\r")
+  player.press_at([(14, 10)], "")
+  expect player.cells_with(0, ['+']) == [cell_at(14, 13)]
+  expect player.cells_with(0, ['•']) == [10, 11, 12].map(row => cell_at(14, row))
+  player.press_at([(14, 9)], "")
+  expect player.cells_with(0, ['•']).is_empty()
+
+  player.press("\x7f\x7f")
+  expect player.cells_with(0, ['+']).is_empty() and player.message() == [first_hint, ""]
+}
+
+test "a gate that's about to swing has half of each shape" {
+  var player = Player(1)
+  for (key, left, right, spare) in [
+    ("", '[', ']', 3),
+    ("g", 'X', ']', 2),
+    (".", 'X', 'X', 2),
+    ("g", '[', 'X', 3),
+    (".", '[', ']', 3),
+  ] {
+    player.press_at([(10, 14)], key)
+    expect player.glyphs_at(10, 14) == [left, right] and player.sees("Spare padlocks: {spare}")
+    expect player.sees("Striped cells: 99")
+  }
 }
 
 test "a stop with a wait is a W, even on stripes or a gate, and the cursor shows its length" {
