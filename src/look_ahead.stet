@@ -3,6 +3,7 @@
 import ./drill { Drill, look_alike }
 import ./grid { Cell, cell_count }
 import ./orders { Orders }
+import ./playback { Control, Playback }
 import ./scene { Scene }
 import ./zoo { Zoo }
 
@@ -20,13 +21,12 @@ pub type LookAhead {
   pub readonly unsent_patrol: Size?,
   // How many seconds ahead each run of leaks starts.
   pub readonly leaks: List<Size>,
-  // How many seconds ahead the page is, which is a position in `scenes`.
-  pub readonly showing: Size = 0,
-  pub readonly is_playing: Bool = false,
+  // Its seconds count from the present, so they're positions in `scenes`.
+  pub readonly playback: Playback,
   // Whether the player has just asked for the next leak, when there are none.
   pub readonly has_sought_in_vain: Bool = false,
 }
-  claim @showing < @scenes.size and not (@is_playing and @showing == @scenes.size - 1)
+  claim @playback.last == @scenes.size - 1
   claim @leaks == range_list(0, @scenes.size).filter(ahead => starts_leak(@scenes, ahead))
   // Watching it changes nothing about what will happen.
   claim every method {
@@ -80,7 +80,14 @@ pub fn LookAhead.of(drill: Drill, orders: Orders) -> LookAhead {
   }
 
   unsent_patrol: Size? = if orders.stops.is_empty() { none } else { orders.selected }
-  LookAhead { title: drill.level.name, zoo: drill.zoo, scenes, unsent_patrol, leaks: leaks(scenes) }
+  LookAhead {
+    title: drill.level.name,
+    zoo: drill.zoo,
+    scenes,
+    unsent_patrol,
+    leaks: leaks(scenes),
+    playback: Playback.new(at: 0, last: scenes.size - 1),
+  }
 }
 
 pub fn newly_striped(scenes: Scenes, ahead: Size) -> List<Cell> {
@@ -112,9 +119,6 @@ fn leaks(scenes: Scenes) -> List<Size> {
   starts
 }
 
-// How many seconds it looks ahead.
-pub fn LookAhead.length(self) -> Size { @scenes.size - 1 }
-
 // Returns how far ahead the earliest second with the fewest stripes is.
 pub fn LookAhead.cleanest(self) -> Size {
   claim result < @scenes.size
@@ -126,35 +130,17 @@ pub fn LookAhead.cleanest(self) -> Size {
   @scenes.find_min_by(scene => scene.striped_count()) else panic("it has the present")
 }
 
-// Stops this many seconds ahead, or at the nearer end.
-pub fn LookAhead.seek(edit self, ahead: Int) {
-  @showing = ahead.clamp(0, @length())
-  @is_playing = false
-  @has_sought_in_vain = false
+// Its marks are the leaks, and playing doesn't stop at them.
+pub fn LookAhead.control(edit self, control: Control) {
+  @playback.apply(control, marks: @leaks)
+  match control {
+    :next_mark => @has_sought_in_vain = @leaks.is_empty()
+    :seek(_) | :toggle_play => @has_sought_in_vain = false
+    :advance => {}
+  }
 }
 
-// After the last leak, this goes back to the first.
-pub fn LookAhead.seek_next_leak(edit self) {
-  next = @leaks.first_where(ahead => ahead > @showing) else @leaks.first()
-  if next is some(ahead) { @seek(ahead) } else { @has_sought_in_vain = true }
-}
-
-pub fn LookAhead.pause(edit self) { @is_playing = false }
-
-// At the end, playing starts again from the present.
-pub fn LookAhead.toggle_play(edit self) {
-  @has_sought_in_vain = false
-  if @showing == @length() { @showing = 0 }
-  @is_playing = not @is_playing and @showing < @length()
-}
-
-pub fn LookAhead.advance(edit self) {
-  require @showing < @length()
-
-  next = @showing + 1
-  if next == @length() { @is_playing = false }
-  @showing = next
-}
+pub fn LookAhead.pause(edit self) { @playback.pause() }
 
 // The page is drawn from a LookAhead alone, so it's the same wherever she is.
 pub proof fn look_hides_her(a: Drill, b: Drill, orders: Orders) {
@@ -182,10 +168,10 @@ pub fn drill_follows_look(
   look = LookAhead.of(drill, looking)
   if look.unsent_patrol == sending.selected { sending.confirm(edit drill) }
 
-  last = min(seconds, look.length())
+  last = min(seconds, look.playback.last)
   for ahead in 0..last {
     invariant drill.scene == look.scenes[ahead]
-    invariant drill.outcome is none | some(:found) or ahead == look.length()
+    invariant drill.outcome is none | some(:found) or ahead == look.playback.last
 
     if drill.outcome == :found { return proof_only(true) }
     drill.advance()

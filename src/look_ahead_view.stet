@@ -1,5 +1,4 @@
 // The screen and the keys of the look ahead. It's never handed the drill.
-import extra/term_ui as ui
 import extra/tui { Frame, Style }
 import ./board { Mark }
 import ./grid { Cell }
@@ -20,10 +19,7 @@ const legend = [
 ]
 
 pub fn show(edit look: LookAhead, is_asking_to_quit: Bool) {
-  if timeline.sought(look.showing, look.length()) is some(ahead) { look.seek(ahead) }
-  if ui.is_pressed(:char('n')) { look.seek_next_leak() }
-  if ui.is_pressed(:char(' ')) { look.toggle_play() }
-  if look.is_playing and ui.every("look ahead", timeline.beat) { look.advance() }
+  if timeline.requested(look.playback) is some(control) { look.control(control) }
 
   page.show((edit frame) => draw(edit frame, look, is_asking_to_quit))
 }
@@ -32,8 +28,8 @@ pub fn show(edit look: LookAhead, is_asking_to_quit: Bool) {
 fn clock(look: LookAhead, ahead: Size) -> Text { page.clock(look.scenes[ahead].second) }
 
 fn draw(edit frame: Frame, look: LookAhead, is_asking_to_quit: Bool) {
-  scene = look.scenes[look.showing]
-  status = "Look ahead {clock(look, look.showing)} of {clock(look, look.length())}"
+  scene = look.scenes[look.playback.at]
+  status = "Look ahead {clock(look, look.playback.at)} of {clock(look, look.playback.last)}"
   page.draw_title(edit frame, look.title, status)
 
   board.draw(edit frame, page.board_top, board.tiles(look.zoo, scene, scene.closed, marks(look)))
@@ -60,15 +56,15 @@ fn draw(edit frame: Frame, look: LookAhead, is_asking_to_quit: Bool) {
 }
 
 fn draw_timeline(edit frame: Frame, look: LookAhead) {
-  length = look.length()
+  length = look.playback.last
   seconds = timeline.seconds(length, length)
   timeline.draw(edit frame, seconds.map(ahead => look.scenes[ahead].striped_count()))
   for leak in look.leaks { timeline.point_at(edit frame, length, leak, "!", leak_style) }
-  timeline.point_at(edit frame, length, look.showing, "^", page.bold)
+  timeline.point_at(edit frame, length, look.playback.at, "^", page.bold)
 }
 
 fn marks(look: LookAhead) -> Map<Cell, Mark> {
-  scene = look.scenes[look.showing]
+  scene = look.scenes[look.playback.at]
   var drawn = Map<Cell, Mark>()
   for member in scene.team {
     if member.role is :patrol {
@@ -76,7 +72,7 @@ fn marks(look: LookAhead) -> Map<Cell, Mark> {
     }
   }
 
-  for cell in look_ahead.newly_striped(look.scenes, look.showing) {
+  for cell in look_ahead.newly_striped(look.scenes, look.playback.at) {
     drawn[cell] = board.styled_mark('!', leak_style)
   }
 
@@ -94,7 +90,7 @@ fn verdict(look: LookAhead) -> Text {
   }
 
   if fewest == 0 { return "Clean at {time}{caveat}" }
-  "Not clean by {clock(look, look.length())}. Fewest stripes: {fewest} at {time}{caveat}"
+  "Not clean by {clock(look, look.playback.last)}. Fewest stripes: {fewest} at {time}{caveat}"
 }
 
 fn commentary(look: LookAhead) -> Text {

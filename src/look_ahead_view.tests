@@ -65,9 +65,9 @@ test "p stops the drill's clock, and Space plays the look ahead instead" {
 
   player.press(" ")
   player.wait(20s)
-  expect player.sees("Look ahead 2:10 of") and not player.look_ahead().is_playing
+  expect player.sees("Look ahead 2:10 of") and not player.look_ahead().playback.is_playing
   player.press(" ")
-  expect player.sees("Look ahead 0:10 of") and player.look_ahead().is_playing
+  expect player.sees("Look ahead 0:10 of") and player.look_ahead().playback.is_playing
 
   player.press(each("p", "\x1b"))
   player.wait(1s)

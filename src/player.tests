@@ -133,8 +133,8 @@ pub fn Player.count_matches_stripes(self) -> Bool {
 pub fn Player.stripes_are_in_place(self) -> Bool {
   scene: Scene = match @app.screen {
     :searching(search) => search.drill.scene
-    :looking_ahead(_, look) => look.scenes[look.showing]
-    :replaying(replay) => replay.film[replay.second].scene
+    :looking_ahead(_, look) => look.scenes[look.playback.at]
+    :replaying(replay) => replay.film[replay.playback.at].scene
     :choosing_zoo => panic("there's no map")
   }
 

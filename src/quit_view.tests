@@ -11,7 +11,7 @@ const quit_question = "Press q again to quit, or any other key to stay."
 fn work_of(player: Player) -> (Drill, List<Stop>, Size, Cell, Bool, Size?) {
   (search, showing): (Search, Size?) = match player.app.screen {
     :searching(current) => (current, none)
-    :looking_ahead(kept, look) => (kept, some(look.showing))
+    :looking_ahead(kept, look) => (kept, some(look.playback.at))
     else => panic("no drill is under way")
   }
 

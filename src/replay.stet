@@ -1,6 +1,7 @@
 // Watching the film of a drill that's over.
 import ./drill { Drill, Outcome }
 import ./film { Film, Slip }
+import ./playback { Control, Playback }
 import ./zoo { Zoo }
 
 // A slip can't be the moment if she's found within this long, since the sweep was closing on her.
@@ -14,10 +15,10 @@ pub type Replay {
   pub readonly slips: List<Slip>,
   // This is "the moment". There may be slips and yet no moment.
   pub readonly worst_slip: Slip?,
-  pub readonly second: Size,
-  pub readonly is_playing: Bool = false,
+  // Its seconds are the drill's, so they're positions in `film`.
+  pub readonly playback: Playback,
 }
-  claim @second < @film.size and not (@is_playing and @second == @film.size - 1)
+  claim @playback.last == @film.size - 1
   claim film.is_lawful(@film, @zoo)
   // It has slips to show exactly when she got through, and they're real.
   claim @slips.is_empty() == not film.got_through(@film)
@@ -31,9 +32,7 @@ pub type Replay {
   // However it's chosen, the moment is a slip that she really made.
   claim if @worst_slip is some(worst) { @slips.has(worst) and film.is_real(worst, @film) }
   // Watching it changes only the second that's showing, and whether it's playing.
-  claim every method {
-    self == Replay { ..old self, second: @second, is_playing: @is_playing }
-  }
+  claim every method { self == Replay { ..old self, playback: @playback } }
 
 // The time is written out as README.md has it, so that a mistake in the code's is noticed.
 spec fn can_be_moment(slip: Slip, shots: Film, outcome: Outcome) -> Bool {
@@ -62,46 +61,27 @@ pub fn Replay.of(drill: Drill) -> Replay? {
     film: shots,
     slips,
     worst_slip: film.worst_slip(shots, lasting),
-    second: end,
+    playback: Playback.new(at: end, last: end),
   }
 }
 
-pub fn Replay.last_second(self) -> Size { @film.size - 1 }
+// Its marks are the slips. Playing stops by itself at the moment, so that the player can't miss it.
+pub fn Replay.control(edit self, control: Control) {
+  claim if control is :advance { @playback.at == old @playback.at + 1 }
+  claim if control is :advance and @worst_slip is some(worst) and @playback.at == worst.second {
+    not @playback.is_playing
+  }
 
-// Stops at this second, or at the nearer end if it's outside the film.
-pub fn Replay.seek(edit self, second: Int) {
-  @second = second.clamp(0, @last_second())
-  @is_playing = false
-}
-
-// At the end, playing starts again from the beginning.
-pub fn Replay.toggle_play(edit self) {
-  if @second == @last_second() { @second = 0 }
-  @is_playing = not @is_playing and @second < @last_second()
-}
-
-// Playing stops by itself at the worst slip, so that the player can't miss it.
-pub fn Replay.advance(edit self) {
-  require @second < @last_second()
-
-  claim @second == old @second + 1
-  claim if @worst_slip is some(worst) and @second == worst.second { not @is_playing }
-
-  next = @second + 1
-  if next == @last_second() or next == @worst_slip?.second { @is_playing = false }
-  @second = next
+  @playback.apply(control, marks: @slips.map(slip => slip.second))
+  if control is :advance and @playback.at == @worst_slip?.second { @playback.pause() }
 }
 
 pub fn Replay.seek_worst_slip(edit self) {
-  claim if @worst_slip is some(worst) { @second == worst.second }
+  claim if @worst_slip is some(worst) { @playback.at == worst.second }
 
-  if @worst_slip is some(slip) { @seek(slip.second) }
+  if @worst_slip is some(slip) { @playback.seek(slip.second) }
 }
 
-// After the last slip, this goes back to the first.
-pub fn Replay.seek_next_slip(edit self) {
-  next = @slips.first_where(slip => slip.second > @second) else @slips.first()
-  if next is some(slip) { @seek(slip.second) }
+pub fn Replay.current_slip(self) -> Slip? {
+  @slips.first_where(slip => slip.second == @playback.at)
 }
-
-pub fn Replay.current_slip(self) -> Slip? { @slips.first_where(slip => slip.second == @second) }

@@ -25,18 +25,15 @@ const legend = [
 ]
 
 pub fn show(edit replay: Replay) {
-  if timeline.sought(replay.second, replay.last_second()) is some(second) { replay.seek(second) }
+  if timeline.requested(replay.playback) is some(control) { replay.control(control) }
   if ui.is_pressed(:char('m')) { replay.seek_worst_slip() }
-  if ui.is_pressed(:char('n')) { replay.seek_next_slip() }
-  if ui.is_pressed(:char(' ')) { replay.toggle_play() }
-  if replay.is_playing and ui.every("replay", timeline.beat) { replay.advance() }
 
   page.show((edit frame) => draw(edit frame, replay))
 }
 
 fn draw(edit frame: Frame, replay: Replay) {
-  shot = replay.film[replay.second]
-  clock = "Replay {page.clock(replay.second)} of {page.clock(replay.last_second())}"
+  shot = replay.film[replay.playback.at]
+  clock = "Replay {page.clock(replay.playback.at)} of {page.clock(replay.playback.last)}"
   page.draw_title(edit frame, replay.title, clock)
 
   tiles = board.tiles(replay.zoo, shot.scene, shot.scene.closed, path_marks(replay))
@@ -60,7 +57,7 @@ fn draw(edit frame: Frame, replay: Replay) {
 }
 
 fn draw_timeline(edit frame: Frame, replay: Replay) {
-  length = replay.last_second()
+  length = replay.playback.last
   seconds = timeline.seconds(length, length)
   timeline.draw(edit frame, seconds.map(second => replay.film[second].scene.striped_count()))
   for slip in replay.slips {
@@ -71,34 +68,34 @@ fn draw_timeline(edit frame: Frame, replay: Replay) {
     timeline.point_at(edit frame, length, worst.second, "!", slip_style)
   }
 
-  timeline.point_at(edit frame, length, replay.second, "^", page.bold)
+  timeline.point_at(edit frame, length, replay.playback.at, "^", page.bold)
 }
 
 fn path_marks(replay: Replay) -> Map<Cell, Mark> {
   var marks = Map<Cell, Mark>()
-  for second in 0..replay.second {
+  for second in 0..replay.playback.at {
     cell = replay.film[second].keeper_at
     if replay.zoo.ground[cell] is :gateway { continue }  // It would hide whether the gate is open.
 
-    is_fresh = replay.second - second <= fresh_trail_seconds
+    is_fresh = replay.playback.at - second <= fresh_trail_seconds
     marks[cell] = if is_fresh { fresh_trail } else { old_trail }
   }
 
   for slip in replay.slips {
-    if slip.second < replay.second {
+    if slip.second < replay.playback.at {
       marks[replay.film[slip.second].keeper_at] = board.styled_mark('!', slip_style)
     }
   }
 
-  now = replay.film[replay.second]
+  now = replay.film[replay.playback.at]
   board.mark_team(edit marks, now.scene)
   marks[now.keeper_at] = board.styled_mark('Z', zebra_style)
   marks
 }
 
 fn verdict(replay: Replay) -> Text {
-  time = page.clock(replay.last_second())
-  count = replay.film[replay.last_second()].scene.striped_count()
+  time = page.clock(replay.playback.last)
+  count = replay.film[replay.playback.last].scene.striped_count()
   left = "{count.with_noun("cell", "cells")} still striped"
   match replay.outcome {
     :found if count == 0 => "A CLEAN SWEEP! You found her at {time}, with nowhere left to hide."

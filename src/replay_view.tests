@@ -128,7 +128,7 @@ test "the mark under the chart is at a bar for the second that's showing" {
   var drill = corridor("@@" + "  ".repeat(19))
   drill.send_patrol(0, stops_at([19]))
   var replay = replay_at_end(drill), frame = Frame.new((80, 24))
-  replay.seek(14)
+  replay.control(:seek(14))
   draw_timeline(edit frame, replay)
   [bars, marks] = frame.text().lines()[18..20] else panic("the chart has two rows")
   column = marks.find('^') else panic("there's no mark")
@@ -142,7 +142,7 @@ test "n visits each slip in turn" {
   expect player.replay().slips.size > 1
   for slip in player.replay().slips {
     player.press("n")
-    expect player.replay().second == slip.second and player.sees("last watched at")
+    expect player.replay().playback.at == slip.second and player.sees("last watched at")
   }
 }
 
@@ -152,13 +152,13 @@ test "playing stops at the moment that she got through, and m goes back to it" {
   expect player.sees("Your sweep let her through at {page.clock(worst.second)}.")
   player.press(" ")
   player.wait(60s)
-  expect player.replay().second == worst.second and player.sees("THE MOMENT: she steps onto")
+  expect player.replay().playback.at == worst.second and player.sees("THE MOMENT: she steps onto")
 
   player.press(" ")
   player.wait(60s)
-  expect player.sees("Replay 8:00") and not player.replay().is_playing
+  expect player.sees("Replay 8:00") and not player.replay().playback.is_playing
   player.press("m")
-  expect player.replay().second == worst.second
+  expect player.replay().playback.at == worst.second
 }
 
 test "a gate that was opened again gets the blame" {
@@ -169,7 +169,7 @@ test "a gate that was opened again gets the blame" {
 
   var replay = replay_at_end(drill)
   replay.seek_worst_slip()
-  expect replay.film[replay.second].keeper_at == 15
+  expect replay.film[replay.playback.at].keeper_at == 15
   expect commentary(replay)
     == "THE MOMENT: she walks through a gate that you had closed until 0:05."
 }

@@ -1,9 +1,10 @@
-// A chart below the zoo of how the count has shrunk and grown, and the keys that seek along it.
+// A chart below the zoo of how the count has shrunk and grown, and the keys that play and seek it.
 import extra/term_ui as ui
 import extra/tui { Frame, Style }
 import ./board
 import ./grid
 import ./page
+import ./playback { Control, Playback }
 
 const top = page.board_top + grid.rows
 const last_column = board.width - 1
@@ -11,18 +12,24 @@ const bars = ["_", "▁", "▂", "▃", "▄", "▅", "▆", "▇"]
 const stride = 10
 
 // How long one second takes to play.
-pub const beat = 120ms
+const beat = 120ms
 
-// Returns the second that a key has asked for, which may be before 0 or after `length`.
-pub fn sought(now: Size, length: Size) -> Int? {
+// Returns what a key asks of the playback, or else the timer while it's playing.
+pub fn requested(playback: Playback) -> Control? {
+  if playback.is_playing and ui.every("playback", beat) { return :advance }
+
   for (arrow, letter, capital, sign) in [(tui.Key.left, 'h', 'H', -1), (:right, 'l', 'L', 1)] {
-    if ui.is_pressed(arrow) or ui.is_pressed(:char(letter)) { return now + sign }
+    if ui.is_pressed(arrow) or ui.is_pressed(:char(letter)) { return :seek(playback.at + sign) }
     if ui.is_pressed(arrow, mods: :shift) or ui.is_pressed(:char(capital)) {
-      return now + sign * stride
+      return :seek(playback.at + sign * stride)
     }
   }
 
-  if ui.is_pressed(:home) { 0 } else if ui.is_pressed(:end) { length } else { none }
+  if ui.is_pressed(:home) { return :seek(0) }
+  if ui.is_pressed(:end) { return :seek(playback.last) }
+  if ui.is_pressed(:char('n')) { return :next_mark }
+  if ui.is_pressed(:char(' ')) { return :toggle_play }
+  none
 }
 
 // Returns the second that each bar stands for, in a drill of `length` seconds, as far as `now`.
