@@ -21,6 +21,21 @@ pub const leak_style = Style { ..striped_style, color: :numbered(203), backgroun
 pub const open_style = Style { color: :numbered(16), background: :numbered(214), bold: true }
 pub const closed_style = Style { color: :numbered(231), background: :numbered(160), bold: true }
 
+// For the ! that marks a leak or a slip, on the map and under the chart.
+pub const alert_style = Style { color: :numbered(16), background: :numbered(226) }
+
+// Rows for a legend, each with a sample from the map and its meaning.
+pub const striped_row = ("//", striped_style, "she could be here")
+pub const watched_row = ("· ", watched_style, "watched")
+
+pub const ground_legend = [
+  striped_row,
+  ("//", leak_style, "just leaked back"),
+  watched_row,
+  ("[]", open_style, "open gate"),
+  ("XX", closed_style, "closed gate"),
+]
+
 // It's in reverse video so that it shows on a terminal without colors too.
 const cursor_style = Style { color: :numbered(226), background: :numbered(16), reverse: true }
 

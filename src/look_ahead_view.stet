@@ -1,22 +1,15 @@
 // The screen and the keys of the look ahead. It's never handed the drill.
 import extra/tui { Frame, Style }
-import ./board { Mark }
+import ./board { Mark, alert_style }
 import ./grid { Cell }
 import ./look_ahead { LookAhead }
 import ./page
 import ./timeline
 
-const leak_style = Style { color: :numbered(16), background: :numbered(226) }
-
 const legend = [
-  ("! ", leak_style, "leaking now"),
+  ("! ", alert_style, "leaking now"),
   ("• ", Style { color: board.role_color(:patrol) }, "a patrol's route"),
-  ("//", board.striped_style, "she could be here"),
-  ("//", board.leak_style, "just leaked back"),
-  ("· ", board.watched_style, "watched"),
-  ("[]", board.open_style, "open gate"),
-  ("XX", board.closed_style, "closed gate"),
-]
+] + board.ground_legend[..]
 
 pub fn show(edit look: LookAhead, is_asking_to_quit: Bool) {
   if timeline.requested(look.playback) is some(control) { look.control(control) }
@@ -39,28 +32,16 @@ fn draw(edit frame: Frame, look: LookAhead, is_asking_to_quit: Bool) {
   }
 
   page.draw_legend(edit frame, legend)
-  draw_timeline(edit frame, look)
+  leaks = look.leaks.map(ahead => (ahead, alert_style))
+  timeline.draw_playback(edit frame, look.playback, leaks, i => look.scenes[i].striped_count())
   if is_asking_to_quit {
     page.draw_quit_question(edit frame)
   } else {
     page.draw_message(edit frame, [verdict(look), commentary(look)])
   }
 
-  page.draw_keys(edit frame, 0, [
-    ("Space", "play/pause"),
-    ("Left Right", "seek (Shift: far)"),
-    ("Home End", "ends"),
-    ("n", "next leak"),
-  ])
+  page.draw_keys(edit frame, 0, timeline.keys[..] + [("Home End", "ends"), ("n", "next leak")])
   page.draw_keys(edit frame, 1, [("p Esc", "back to the drill"), ("q", "quit")])
-}
-
-fn draw_timeline(edit frame: Frame, look: LookAhead) {
-  length = look.playback.last
-  seconds = timeline.seconds(length, length)
-  timeline.draw(edit frame, seconds.map(ahead => look.scenes[ahead].striped_count()))
-  for leak in look.leaks { timeline.point_at(edit frame, length, leak, "!", leak_style) }
-  timeline.point_at(edit frame, length, look.playback.at, "^", page.bold)
 }
 
 fn marks(look: LookAhead) -> Map<Cell, Mark> {
@@ -73,7 +54,7 @@ fn marks(look: LookAhead) -> Map<Cell, Mark> {
   }
 
   for cell in look_ahead.newly_striped(look.scenes, look.playback.at) {
-    drawn[cell] = board.styled_mark('!', leak_style)
+    drawn[cell] = board.styled_mark('!', alert_style)
   }
 
   board.mark_team(edit drawn, scene)

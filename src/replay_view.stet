@@ -1,7 +1,7 @@
 // The screen and the keys of the replay.
 import extra/term_ui as ui
 import extra/tui { Color, Frame, Style }
-import ./board { Mark }
+import ./board { Mark, alert_style }
 import ./film { Slip }
 import ./grid { Cell }
 import ./page
@@ -14,14 +14,13 @@ const zebra_color: Color = :numbered(201)
 const zebra_style = Style { color: :numbered(231), background: zebra_color }
 const fresh_trail = Mark { glyph: '●', color: zebra_color }
 const old_trail = Mark { glyph: '•', color: :numbered(176) }
-const slip_style = Style { color: :numbered(16), background: :numbered(226) }
 
 const legend = [
   ("Z ", zebra_style, "the keeper"),
   ("•●", Style { color: zebra_color }, "her path so far"),
-  ("! ", slip_style, "she got through"),
-  ("//", board.striped_style, "she could be here"),
-  ("· ", board.watched_style, "watched"),
+  ("! ", alert_style, "she got through"),
+  board.striped_row,
+  board.watched_row,
 ]
 
 pub fn show(edit replay: Replay) {
@@ -47,28 +46,20 @@ fn draw(edit frame: Frame, replay: Replay) {
   page.draw_legend(edit frame, legend)
   draw_timeline(edit frame, replay)
   page.draw_message(edit frame, [verdict(replay), commentary(replay)])
-  page.draw_keys(edit frame, 0, [
-    ("Space", "play/pause"),
-    ("Left Right", "seek (Shift: far)"),
-    ("m", "the moment"),
-    ("n", "next slip"),
-  ])
+  page.draw_keys(edit frame, 0, timeline.keys[..] + [("m", "the moment"), ("n", "next slip")])
   page.draw_keys(edit frame, 1, [("r", "drill again"), ("z", "choose a zoo"), ("q", "quit")])
 }
 
+// Every slip has a mark, and only the moment's stands out.
 fn draw_timeline(edit frame: Frame, replay: Replay) {
-  length = replay.playback.last
-  seconds = timeline.seconds(length, length)
-  timeline.draw(edit frame, seconds.map(second => replay.film[second].scene.striped_count()))
-  for slip in replay.slips {
-    timeline.point_at(edit frame, length, slip.second, "!", page.dim)
-  }
-
-  if replay.worst_slip is some(worst) {
-    timeline.point_at(edit frame, length, worst.second, "!", slip_style)
-  }
-
-  timeline.point_at(edit frame, length, replay.playback.at, "^", page.bold)
+  var marks = replay.slips.map(slip => (slip.second, page.dim))
+  if replay.worst_slip is some(worst) { marks.push((worst.second, alert_style)) }
+  timeline.draw_playback(
+    edit frame,
+    replay.playback,
+    marks,
+    i => replay.film[i].scene.striped_count(),
+  )
 }
 
 fn path_marks(replay: Replay) -> Map<Cell, Mark> {
@@ -83,7 +74,7 @@ fn path_marks(replay: Replay) -> Map<Cell, Mark> {
 
   for slip in replay.slips {
     if slip.second < replay.playback.at {
-      marks[replay.film[slip.second].keeper_at] = board.styled_mark('!', slip_style)
+      marks[replay.film[slip.second].keeper_at] = board.styled_mark('!', alert_style)
     }
   }
 

@@ -20,14 +20,7 @@ table Direction | arrow: Key | letter: Char | capital: Char | columns: Int | row
 
 const stop_style = Style { color: :black, background: board.role_color(:patrol) }
 
-const legend = [
-  ("W ", stop_style, "stop with a wait"),
-  ("//", board.striped_style, "she could be here"),
-  ("//", board.leak_style, "just leaked back"),
-  ("· ", board.watched_style, "watched"),
-  ("[]", board.open_style, "open gate"),
-  ("XX", board.closed_style, "closed gate"),
-]
+const legend = [("W ", stop_style, "stop with a wait")] + board.ground_legend[..]
 
 pub fn show(edit search: Search, is_asking_to_quit: Bool) {
   handle_order_keys(edit search.orders, edit search.drill)

@@ -14,6 +14,9 @@ const stride = 10
 // How long one second takes to play.
 const beat = 120ms
 
+// The help for the keys that work the same way in every playback.
+pub const keys = [("Space", "play/pause"), ("Left Right", "seek (Shift: far)")]
+
 // Returns what a key asks of the playback, or else the timer while it's playing.
 pub fn requested(playback: Playback) -> Control? {
   if playback.is_playing and ui.every("playback", beat) { return :advance }
@@ -49,6 +52,20 @@ pub fn draw(edit frame: Frame, counts: [Size]) {
   frame.put(0, top, "·".repeat(board.width), page.dim)
   frame.put(0, top, chart(counts), Style { color: :numbered(245) })
   frame.put(page.panel_left, top, "stripes over time", page.dim)
+}
+
+// Draws the whole of a playback's chart, with a ! for each mark and a ^ for the second that's
+// showing. Later marks cover earlier ones.
+pub fn draw_playback(
+  edit frame: Frame,
+  playback: Playback,
+  marks: [(Size, Style)],
+  count_at: fn(Size) -> Size,
+) {
+  length = playback.last
+  draw(edit frame, seconds(length, length).map(second => count_at(second)))
+  for (second, style) in marks { point_at(edit frame, length, second, "!", style) }
+  point_at(edit frame, length, playback.at, "^", page.bold)
 }
 
 // Draws a mark below the first bar for this second, or for the nearest earlier one that has a bar.
