@@ -34,15 +34,13 @@ pub fn App.open_look_ahead(edit self) {
       and look == LookAhead.of(before.drill, before.orders)
       and kept.is_paused
       and kept.drill == before.drill
-      and kept.orders.cursor == before.orders.cursor
-      and kept.orders.selected == before.orders.selected
-      and kept.orders.stops == before.orders.stops
-      and kept.orders.refusal is none
+      and kept.orders == before.orders
+      and kept.refusal is none
       and kept.is_fast == before.is_fast
   }
 
   if edit @screen is :searching(search) {
-    search.pause()
+    search.handle_key(:pause)
     @screen = :looking_ahead(search, LookAhead.of(search.drill, search.orders))
   }
 }
@@ -57,7 +55,7 @@ pub fn App.close_look_ahead(edit self) {
 pub fn App.is_in_drill(self) -> Bool { @screen is :searching(_) | :looking_ahead(_, _) }
 
 pub fn App.ask_to_quit(edit self) {
-  if edit @screen is :searching(search) { search.pause() }
+  if edit @screen is :searching(search) { search.handle_key(:pause) }
   if edit @screen is :looking_ahead(_, look) { look.pause() }
   @is_asking_to_quit = true
 }

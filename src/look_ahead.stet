@@ -166,7 +166,9 @@ pub fn drill_follows_look(
   claim result
 
   look = LookAhead.of(drill, looking)
-  if look.unsent_patrol == sending.selected { sending.confirm(edit drill) }
+  if look.unsent_patrol == sending.selected {
+    sending.confirm(edit drill) catch _ { return proof_only(false) }
+  }
 
   last = min(seconds, look.playback.last)
   for ahead in 0..last {

@@ -1,6 +1,7 @@
 import ./grid { cell_at }
 import ./levels
 import ./player { Player, drawing_sweep, end, home }
+import ./search { clear_refusal }
 
 // Presses n this many times, and returns the time in the title after each.
 fn leaks_visited(edit player: Player, presses: Int) -> Text {
@@ -243,7 +244,7 @@ test "after any orders, the look ahead is the same wherever she hides, and chang
   if not first.is_searching() or not second.is_searching() { return }
 
   var before = copy first.app
-  if edit before.screen is :searching(search) { search.orders.clear_refusal() }  // p has a job.
+  if edit before.screen is :searching(search) { clear_refusal(edit search) }  // p has a job.
   for keys in ["p", "n", "l", "n", "L", end] {
     first.press(keys)
     second.press(keys)

@@ -1,11 +1,12 @@
 // Giving orders: the cursor, who is selected, and the loop that's being drawn.
-import ./drill { Drill, look_alike }
+import ./drill { Drill }
 import ./grid { Cell, cell_count }
 import ./paths { Stop }
 import ./scene { Scene }
 import ./staff { Role }
 import ./zoo { Zoo }
 
+// An order that's refused fails with one of these.
 pub table Refusal | message: Str {
   not_a_path      | "Nobody can stand there. Move the cursor onto a path."
   no_padlock      | "Every padlock is in use. Open another gate first."
@@ -21,8 +22,6 @@ pub type Orders {
   pub readonly selected: Size = 0,
   // The stops of the selected patrol's new loop, so far.
   pub readonly stops: List<Stop> = [],
-  // Why the last key was refused, until the next that has a job in the drill.
-  pub readonly refusal: Refusal? = none,
 }
   // A stop goes only when the player takes it back, drops the loop or sends it off.
   claim every method except [undo_stop, cancel, confirm] {
@@ -38,17 +37,13 @@ pub fn Orders.selected_role(self, scene: Scene) -> Role { scene.team[@selected].
 // Returns a position in `stops`.
 pub fn Orders.stop_at_cursor(self) -> Size? { @stops.find_where(stop => stop.cell == @cursor) }
 
-pub fn Orders.clear_refusal(edit self) { @refusal = none }
-
 pub fn Orders.move_cursor(edit self, across: Int, down: Int) {
-  @refusal = none
   if grid.offset(@cursor, across, down) is some(next) { @cursor = next }
 }
 
 // Moves the cursor in a straight line to the next corner, side path, gate or dead end. It jumps
 // over walls.
 pub fn Orders.run_cursor(edit self, zoo: Zoo, across: Int, down: Int) {
-  @refusal = none
   var at = @cursor
   while grid.offset(at, across, down) is some(next) {
     is_landing = zoo.is_wall(at)
@@ -69,31 +64,21 @@ fn is_open_at(zoo: Zoo, from: Cell, across: Int, down: Int) -> Bool {
 
 // Nobody else can be chosen while a loop is half drawn.
 pub fn Orders.select(edit self, member: Size) {
-  claim (@refusal is none) == (@selected == member)
+  claim succeeds == (@selected == member)
   claim if @stops.is_empty() { @selected == member }
 
-  if member != @selected and not @stops.is_empty() {
-    @refusal = :loop_not_sent
-  } else {
-    @refusal = none
-    @selected = member
-  }
+  if member != @selected and not @stops.is_empty() { fail Refusal.loop_not_sent }
+  @selected = member
 }
 
-pub fn Orders.cancel(edit self) {
-  @refusal = none
-  @stops.clear()
-}
+pub fn Orders.cancel(edit self) { @stops.clear() }
 
-pub fn Orders.undo_stop(edit self) {
-  @refusal = none
-  _ = @stops.pop()
-}
+pub fn Orders.undo_stop(edit self) { _ = @stops.pop() }
 
 // Lengthens or shortens the wait at the stop under the cursor, as far as its limits.
 pub fn Orders.change_wait(edit self, scene: Scene, seconds: Int) {
   claim @cursor == old @cursor and @selected == old @selected and @stops.size == old @stops.size
-  claim (@refusal is none) == @stops.any(stop => stop.cell == @cursor)
+  claim succeeds == @stops.any(stop => stop.cell == @cursor)
   claim every i, before in old @stops {
     if i == (old self).stop_at_cursor() {
       @stops[i].cell == before.cell and @stops[i].wait == min(max(before.wait + seconds, 0), 60)
@@ -102,21 +87,19 @@ pub fn Orders.change_wait(edit self, scene: Scene, seconds: Int) {
     }
   }
 
-  if @stop_at_cursor() is some(index) {
-    @refusal = none
-    @stops[index].wait = (@stops[index].wait + seconds).clamp(0, paths.longest_wait)
-  } else {
-    @refusal = if @selected_role(scene) is :lookout { :not_a_patrol } else { :not_a_stop }
+  index = @stop_at_cursor() else {
+    fail if @selected_role(scene) is :lookout { Refusal.not_a_patrol } else { Refusal.not_a_stop }
   }
+
+  @stops[index].wait = (@stops[index].wait + seconds).clamp(0, paths.longest_wait)
 }
 
 // Posts the selected lookout at the cursor, or adds a stop to the selected patrol's loop. Choosing
 // a stop for the second time finishes the loop.
 pub fn Orders.confirm(edit self, edit drill: Drill) {
-  @refusal = none
-  if drill.zoo.is_wall(@cursor) {
-    @refusal = :not_a_path
-  } else if @selected_role(drill.scene) is :lookout {
+  if drill.zoo.is_wall(@cursor) { fail Refusal.not_a_path }
+
+  if @selected_role(drill.scene) is :lookout {
     drill.post_lookout(@selected, @cursor)
   } else if @stop_at_cursor() is not none {
     // allow(slow-guard): it checks a few stops, once for each order
@@ -129,11 +112,11 @@ pub fn Orders.confirm(edit self, edit drill: Drill) {
 // Undoes the latest order that the selected person was given.
 pub fn Orders.undo_order(edit self, edit drill: Drill) {
   claim if (old drill.undos)[@selected] is :back_to(earlier) {
-    @refusal is none
+    succeeds
       and staff.has_resumed(drill.scene.team[@selected], earlier)
       and drill.undos[@selected] is :already_undone
   } else {
-    @refusal is not none and drill == old drill
+    fails and drill == old drill
   }
 
   // It leaves everybody else alone, and the clock, the gates, the cursor and any half-drawn loop.
@@ -143,10 +126,9 @@ pub fn Orders.undo_order(edit self, edit drill: Drill) {
   claim drill.padlocked == old drill.padlocked and drill.scene.closed == old drill.scene.closed
   claim @cursor == old @cursor and @selected == old @selected and @stops == old @stops
 
-  @refusal = none
   match drill.undos[@selected] {
-    :no_order_yet => @refusal = :no_order_yet
-    :already_undone => @refusal = :already_undone
+    :no_order_yet => fail Refusal.no_order_yet
+    :already_undone => fail Refusal.already_undone
     :back_to(_) => drill.undo_order(@selected)
   }
 }
@@ -177,11 +159,10 @@ pub fn Orders.draft_lap(self, zoo: Zoo) -> List<Cell> {
 
 // Closes or opens the gate at the cursor. If there's none, the cursor jumps to the nearest.
 pub fn Orders.use_gate(edit self, edit drill: Drill) {
-  @refusal = none
   if drill.zoo.ground[@cursor] is not :gateway {
     @cursor = nearest_gate(drill, @cursor) else panic("every zoo has a gate")
   } else if not drill.toggle_gate(@cursor) {
-    @refusal = :no_padlock
+    fail Refusal.no_padlock
   }
 }
 
@@ -192,36 +173,4 @@ fn nearest_gate(drill: Drill, from: Cell) -> Cell? {
   }
 
   gates.min_by(gate => grid.distance_squared(from, gate))
-}
-
-// Nothing calls these three. They're here for their claims: an order has the same effect, and the
-// same refusal, wherever she is.
-pub fn confirm_hides_her(orders: Orders, edit a: Drill, edit b: Drill) -> ProofOnly<Bool> {
-  proved require look_alike(a, b)
-  claim result
-
-  var for_a = copy orders, for_b = copy orders
-  for_a.confirm(edit a)
-  for_b.confirm(edit b)
-  proof_only(for_a == for_b and look_alike(a, b))
-}
-
-pub fn gate_hides_her(orders: Orders, edit a: Drill, edit b: Drill) -> ProofOnly<Bool> {
-  proved require look_alike(a, b)
-  claim result
-
-  var for_a = copy orders, for_b = copy orders
-  for_a.use_gate(edit a)
-  for_b.use_gate(edit b)
-  proof_only(for_a == for_b and look_alike(a, b))
-}
-
-pub fn undo_hides_her(orders: Orders, edit a: Drill, edit b: Drill) -> ProofOnly<Bool> {
-  proved require look_alike(a, b)
-  claim result
-
-  var for_a = copy orders, for_b = copy orders
-  for_a.undo_order(edit a)
-  for_b.undo_order(edit b)
-  proof_only(for_a == for_b and look_alike(a, b))
 }

@@ -125,7 +125,7 @@ test "a wait stays within 0 to 60, and is dropped with its stop" {
   player.press("\x7f\r")
   expect player.sees("Wait here: 0 s")
   player.press("-")
-  expect player.sees("Wait here: 0 s") and player.search().orders.refusal is none
+  expect player.sees("Wait here: 0 s") and player.search().refusal is none
 }
 
 test "off a stop, or for a lookout, the keys for a wait change nothing and say why" {

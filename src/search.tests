@@ -1,5 +1,8 @@
 import ./player { Player, first_hint }
 
+// For a test that expects a key to change nothing else.
+pub fn clear_refusal(edit search: Search) { search.refusal = none }
+
 test "a drill starts paused, with the zoo striped" {
   var player = Player()
   player.wait(1s)

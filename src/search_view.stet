@@ -7,7 +7,7 @@ import ./grid { Cell }
 import ./orders { Orders }
 import ./page { panel_left, plain }
 import ./scene { Scene }
-import ./search { Search }
+import ./search { Action, Search }
 import ./timeline
 import ./zoo { Zoo }
 
@@ -23,40 +23,41 @@ const stop_style = Style { color: :black, background: board.role_color(:patrol) 
 const legend = [("W ", stop_style, "stop with a wait")] + board.ground_legend[..]
 
 pub fn show(edit search: Search, is_asking_to_quit: Bool) {
-  handle_order_keys(edit search.orders, edit search.drill)
-  if ui.is_pressed(:char(' ')) { search.toggle_pause() }
-  if ui.is_pressed(:char('f')) { search.toggle_speed() }
-  if ui.is_pressed(:char('.')) { search.step() }
-  if ui.is_pressed(:char('X')) { search.drill.call_off() }
+  if pressed_action(search) is some(action) { search.handle_key(action) }
   if not search.is_paused and ui.every("second", search.beat()) { search.advance() }
 
   page.show((edit frame) => draw(edit frame, search, is_asking_to_quit))
 }
 
-fn handle_order_keys(edit orders: Orders, edit drill: Drill) {
+fn pressed_action(search: Search) -> Action? {
   for way in Direction.all {
     if ui.is_pressed(way.arrow) or ui.is_pressed(:char(way.letter)) {
-      orders.move_cursor(way.columns, way.rows)
+      return :move_cursor(way.columns, way.rows)
     }
 
     if ui.is_pressed(way.arrow, mods: :shift) or ui.is_pressed(:char(way.capital)) {
-      orders.run_cursor(drill.zoo, way.columns, way.rows)
+      return :run_cursor(way.columns, way.rows)
     }
   }
 
-  team_size = drill.scene.team.size
+  team_size = search.drill.scene.team.size
   for member in 0..team_size {
-    if ui.is_pressed(:char(Char(u8('1' + member)))) { orders.select(member) }
+    if ui.is_pressed(:char(Char(u8('1' + member)))) { return :select(member) }
   }
 
-  if ui.is_pressed(:tab) { orders.select((orders.selected + 1) % team_size) }
-  if ui.is_pressed(:enter) { orders.confirm(edit drill) }
-  if ui.is_pressed(:backspace) or ui.is_pressed(:char('h'), mods: :ctrl) { orders.undo_stop() }
-  if ui.is_pressed(:escape) { orders.cancel() }
-  if ui.is_pressed(:char('u')) { orders.undo_order(edit drill) }
-  if ui.is_pressed(:char('g')) { orders.use_gate(edit drill) }
-  if ui.is_pressed(:char('+')) or ui.is_pressed(:char('=')) { orders.change_wait(drill.scene, 1) }
-  if ui.is_pressed(:char('-')) { orders.change_wait(drill.scene, -1) }
+  if ui.is_pressed(:tab) { return :select((search.orders.selected + 1) % team_size) }
+  if ui.is_pressed(:enter) { return :confirm }
+  if ui.is_pressed(:backspace) or ui.is_pressed(:char('h'), mods: :ctrl) { return :undo_stop }
+  if ui.is_pressed(:escape) { return :cancel }
+  if ui.is_pressed(:char('u')) { return :undo_order }
+  if ui.is_pressed(:char('g')) { return :use_gate }
+  if ui.is_pressed(:char('+')) or ui.is_pressed(:char('=')) { return :change_wait(1) }
+  if ui.is_pressed(:char('-')) { return :change_wait(-1) }
+  if ui.is_pressed(:char(' ')) { return :toggle_pause }
+  if ui.is_pressed(:char('f')) { return :toggle_speed }
+  if ui.is_pressed(:char('.')) { return :step }
+  if ui.is_pressed(:char('X')) { return :call_off }
+  none
 }
 
 // Its helpers are handed parts of the drill, and never the whole, which has the keeper in it.
@@ -77,7 +78,7 @@ fn draw(edit frame: Frame, search: Search, is_asking_to_quit: Bool) {
 
   if is_asking_to_quit {
     page.draw_quit_question(edit frame)
-  } else if search.orders.refusal is some(refusal) {
+  } else if search.refusal is some(refusal) {
     page.draw_message(edit frame, [refusal.message], Style { color: :red, bold: true })
   } else {
     page.draw_message(edit frame, hint(search.orders, drill.scene))
@@ -155,8 +156,7 @@ pub fn page_hides_her(
   b: Search,
   is_asking_to_quit: Bool,
 ) -> ProofOnly<Bool> {
-  proved require drill.look_alike(a.drill, b.drill)
-  proved require a.orders == b.orders and a.is_paused == b.is_paused and a.is_fast == b.is_fast
+  proved require a.looks_like(b)
   claim result
 
   var page_a = copy blank, page_b = copy blank
