@@ -9,13 +9,12 @@ pub type Screen =
   | searching(Search)
   | looking_ahead(Search, LookAhead)  // The search is only kept to go back to.
   | replaying(Replay)
+  | asking_to_quit(behind: Screen)
 
 pub type App {
   pub screen: Screen = :choosing_zoo,
   // A position in `levels.all`.
   pub level: Size = 0,
-  // Whether a drill or its look ahead is paused, and waiting for a second q.
-  pub readonly is_asking_to_quit: Bool = false,
   // It changes for each drill, so that she hides somewhere new.
   seed: Int,
 }
@@ -51,16 +50,16 @@ pub fn App.close_look_ahead(edit self) {
   if @screen is :looking_ahead(search, _) { @screen = :searching(search) }
 }
 
-// Whether quitting now would lose a drill.
-pub fn App.is_in_drill(self) -> Bool { @screen is :searching(_) | :looking_ahead(_, _) }
-
+// The screen behind the question is paused, and stays so afterward.
 pub fn App.ask_to_quit(edit self) {
   if edit @screen is :searching(search) { search.handle_key(:pause) }
   if edit @screen is :looking_ahead(_, look) { look.pause() }
-  @is_asking_to_quit = true
+  @screen = :asking_to_quit(@screen)
 }
 
-pub fn App.stay(edit self) { @is_asking_to_quit = false }
+pub fn App.stay(edit self) {
+  if @screen is :asking_to_quit(behind) { @screen = behind }
+}
 
 pub fn App.replay_if_over(edit self) {
   claim if old @screen is :searching(current) {

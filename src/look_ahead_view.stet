@@ -11,16 +11,14 @@ const legend = [
   ("• ", Style { color: board.role_color(:patrol) }, "a patrol's route"),
 ] + board.ground_legend[..]
 
-pub fn show(edit look: LookAhead, is_asking_to_quit: Bool) {
+pub fn handle_keys(edit look: LookAhead) {
   if timeline.requested(look.playback) is some(control) { look.control(control) }
-
-  page.show((edit frame) => draw(edit frame, look, is_asking_to_quit))
 }
 
 // Returns what the drill's clock will read this many seconds ahead.
 fn clock(look: LookAhead, ahead: Size) -> Text { page.clock(look.scenes[ahead].second) }
 
-fn draw(edit frame: Frame, look: LookAhead, is_asking_to_quit: Bool) {
+pub fn draw(edit frame: Frame, look: LookAhead) {
   scene = look.scenes[look.playback.at]
   status = "Look ahead {clock(look, look.playback.at)} of {clock(look, look.playback.last)}"
   page.draw_title(edit frame, look.title, status)
@@ -34,12 +32,7 @@ fn draw(edit frame: Frame, look: LookAhead, is_asking_to_quit: Bool) {
   page.draw_legend(edit frame, legend)
   leaks = look.leaks.map(ahead => (ahead, alert_style))
   timeline.draw_playback(edit frame, look.playback, leaks, i => look.scenes[i].striped_count())
-  if is_asking_to_quit {
-    page.draw_quit_question(edit frame)
-  } else {
-    page.draw_message(edit frame, [verdict(look), commentary(look)])
-  }
-
+  page.draw_message(edit frame, [verdict(look), commentary(look)])
   page.draw_keys(edit frame, 0, timeline.keys[..] + [("Home End", "ends"), ("n", "next leak")])
   page.draw_keys(edit frame, 1, [("p Esc", "back to the drill"), ("q", "quit")])
 }

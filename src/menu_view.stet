@@ -21,7 +21,7 @@ const story = """
   Clear every stripe, and she has nowhere left to hide.
   """
 
-pub fn show(edit app: App) {
+pub fn handle_keys(edit app: App) {
   count = levels.all.size
   if ui.is_pressed(:down) or ui.is_pressed(:char('j')) { app.level = (app.level + 1) % count }
   if ui.is_pressed(:up) or ui.is_pressed(:char('k')) {
@@ -29,11 +29,9 @@ pub fn show(edit app: App) {
   }
 
   if ui.is_pressed(:enter) { app.start_drill() }
-
-  page.show((edit frame) => draw(edit frame, app.level))
 }
 
-fn draw(edit frame: Frame, chosen: Size) {
+pub fn draw(edit frame: Frame, chosen: Size) {
   for row in 0..3 {
     frame.put(0, row, "{board.stripe}".repeat(page.columns), board.striped_style)
   }

@@ -75,8 +75,8 @@ pub fn draw_message(edit frame: Frame, lines: [Text], style: Style = plain) {
   for row, line in lines { frame.put(0, message_top + row, line, style) }
 }
 
-pub fn draw_quit_question(edit frame: Frame) {
-  draw_message(edit frame, ["Press q again to quit, or any other key to stay."], bold)
+pub fn clear_message(edit frame: Frame) {
+  for row in message_top..keys_top { frame.put(0, row, " ".repeat(columns), plain) }
 }
 
 // Draws one of the two lines of help, from pairs of a key and what it does.

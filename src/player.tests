@@ -135,7 +135,7 @@ pub fn Player.stripes_are_in_place(self) -> Bool {
     :searching(search) => search.drill.scene
     :looking_ahead(_, look) => look.scenes[look.playback.at]
     :replaying(replay) => replay.film[replay.playback.at].scene
-    :choosing_zoo => panic("there's no map")
+    :choosing_zoo | :asking_to_quit(_) => panic("this isn't a screen with a map of its own")
   }
 
   @cells_with(1, [board.stripe]) == scene.striped_cells()

@@ -23,14 +23,12 @@ const legend = [
   board.watched_row,
 ]
 
-pub fn show(edit replay: Replay) {
+pub fn handle_keys(edit replay: Replay) {
   if timeline.requested(replay.playback) is some(control) { replay.control(control) }
   if ui.is_pressed(:char('m')) { replay.seek_worst_slip() }
-
-  page.show((edit frame) => draw(edit frame, replay))
 }
 
-fn draw(edit frame: Frame, replay: Replay) {
+pub fn draw(edit frame: Frame, replay: Replay) {
   shot = replay.film[replay.playback.at]
   clock = "Replay {page.clock(replay.playback.at)} of {page.clock(replay.playback.last)}"
   page.draw_title(edit frame, replay.title, clock)

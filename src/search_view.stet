@@ -22,11 +22,9 @@ const stop_style = Style { color: :black, background: board.role_color(:patrol) 
 
 const legend = [("W ", stop_style, "stop with a wait")] + board.ground_legend[..]
 
-pub fn show(edit search: Search, is_asking_to_quit: Bool) {
+pub fn handle_keys(edit search: Search) {
   if pressed_action(search) is some(action) { search.handle_key(action) }
   if not search.is_paused and ui.every("second", search.beat()) { search.advance() }
-
-  page.show((edit frame) => draw(edit frame, search, is_asking_to_quit))
 }
 
 fn pressed_action(search: Search) -> Action? {
@@ -61,7 +59,7 @@ fn pressed_action(search: Search) -> Action? {
 }
 
 // Its helpers are handed parts of the drill, and never the whole, which has the keeper in it.
-fn draw(edit frame: Frame, search: Search, is_asking_to_quit: Bool) {
+pub fn draw(edit frame: Frame, search: Search) {
   drill = search.drill
   pace = if search.is_paused { "PAUSED" } else if search.is_fast { "FAST" } else { "" }
   clock = "{page.clock(drill.scene.second)} of {page.clock(drill.level.seconds)} {pace}"
@@ -76,9 +74,7 @@ fn draw(edit frame: Frame, search: Search, is_asking_to_quit: Bool) {
   seconds = timeline.seconds(drill.level.seconds, drill.scene.second)
   timeline.draw(edit frame, seconds.map(second => drill.striped_count_at(second)))
 
-  if is_asking_to_quit {
-    page.draw_quit_question(edit frame)
-  } else if search.refusal is some(refusal) {
+  if search.refusal is some(refusal) {
     page.draw_message(edit frame, [refusal.message], Style { color: :red, bold: true })
   } else {
     page.draw_message(edit frame, hint(search.orders, drill.scene))
@@ -150,17 +146,12 @@ fn hint(orders: Orders, scene: Scene) -> List<Text> {
 
 // Nothing calls this. It's here for its claim: every character and color of the page is the same
 // wherever she is.
-pub fn page_hides_her(
-  blank: Frame,
-  a: Search,
-  b: Search,
-  is_asking_to_quit: Bool,
-) -> ProofOnly<Bool> {
+pub fn page_hides_her(blank: Frame, a: Search, b: Search) -> ProofOnly<Bool> {
   proved require a.looks_like(b)
   claim result
 
   var page_a = copy blank, page_b = copy blank
-  draw(edit page_a, a, is_asking_to_quit)
-  draw(edit page_b, b, is_asking_to_quit)
+  draw(edit page_a, a)
+  draw(edit page_b, b)
   proof_only(identical(page_a, page_b))
 }

@@ -1,9 +1,11 @@
 // Chooses what the screen shows.
 import extra/term_ui as ui
-import ./app { App }
+import extra/tui { Frame }
+import ./app { App, Screen }
 import ./look_ahead_view
 import ./menu_view
 import ./page
+import ./quit_view
 import ./replay_view
 import ./search_view
 
@@ -18,39 +20,25 @@ pub fn show(edit app: App) {
         "Please make the terminal at least {page.columns} by {page.rows}, or press q to quit."
       )
     } else {
-      show_screen(edit app)
+      handle_keys(edit app)
+      page.show((edit frame) => draw(edit frame, app.screen, app.level))
     }
   })
 }
 
-fn handle_quit_keys(edit app: App) {
-  if app.is_asking_to_quit {
-    // Any key but q and Ctrl-C only takes the question away.
-    ui.intercept_keys(event => {
-      if event is not :key(_, _) { return false }
-      if event is :key(:char('q'), :plain) | :key(:char('c'), :ctrl) { return false }
-      app.stay()
-      true
-    })
-  }
-
-  if ui.is_pressed(:char('q')) {
-    if app.is_in_drill() and not app.is_asking_to_quit { app.ask_to_quit() } else { ui.quit() }
-  }
-}
-
-fn show_screen(edit app: App) {
-  handle_quit_keys(edit app)
+fn handle_keys(edit app: App) {
+  quit_view.handle_keys(edit app)
   match edit app.screen {
-    :choosing_zoo => menu_view.show(edit app)
-    :searching(search) => search_view.show(edit search, app.is_asking_to_quit)
-    :looking_ahead(_, look) => look_ahead_view.show(edit look, app.is_asking_to_quit)
-    :replaying(replay) => replay_view.show(edit replay)
+    :choosing_zoo => menu_view.handle_keys(edit app)
+    :searching(search) => search_view.handle_keys(edit search)
+    :looking_ahead(_, look) => look_ahead_view.handle_keys(edit look)
+    :replaying(replay) => replay_view.handle_keys(edit replay)
+    :asking_to_quit(_) => {}
   }
 
   app.replay_if_over()  // This needs no handler, since doing it twice changes nothing more.
   match app.screen {
-    :choosing_zoo => {}
+    :choosing_zoo | :asking_to_quit(_) => {}
     :searching(_) => if ui.is_pressed(:char('p')) { app.open_look_ahead() }
     :looking_ahead(_, _) => if ui.is_pressed(:char('p')) or ui.is_pressed(:escape) {
       app.close_look_ahead()
@@ -58,6 +46,19 @@ fn show_screen(edit app: App) {
     :replaying(_) => {
       if ui.is_pressed(:char('r')) { app.start_drill() }
       if ui.is_pressed(:char('z')) { app.screen = :choosing_zoo }
+    }
+  }
+}
+
+fn draw(edit frame: Frame, screen: Screen, level: Size) {
+  match screen {
+    :choosing_zoo => menu_view.draw(edit frame, level)
+    :searching(search) => search_view.draw(edit frame, search)
+    :looking_ahead(_, look) => look_ahead_view.draw(edit frame, look)
+    :replaying(replay) => replay_view.draw(edit frame, replay)
+    :asking_to_quit(behind) => {
+      draw(edit frame, behind, level)
+      quit_view.draw_question(edit frame)
     }
   }
 }
