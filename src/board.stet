@@ -12,12 +12,18 @@ pub const width = grid.columns * 2
 pub const stripe: Char = '\u{2571}'
 
 // How long ground stays red after the stripes have flowed back over it.
-const leak_seconds = 4
+const flowed_back_seconds = 4
 
 const bare_ground: Color = :numbered(237)
 pub const watched_style = Style { color: :numbered(222), background: :numbered(101) }
 pub const striped_style = Style { color: :numbered(231), background: :numbered(16), bold: true }
-pub const leak_style = Style { ..striped_style, color: :numbered(203), background: :numbered(52) }
+
+pub const flowed_back_style = Style {
+  ..striped_style,
+  color: :numbered(203),
+  background: :numbered(52),
+}
+
 pub const open_style = Style { color: :numbered(16), background: :numbered(214), bold: true }
 pub const closed_style = Style { color: :numbered(231), background: :numbered(160), bold: true }
 
@@ -30,7 +36,7 @@ pub const watched_row = ("· ", watched_style, "watched")
 
 pub const ground_legend = [
   striped_row,
-  ("//", leak_style, "just leaked back"),
+  ("//", flowed_back_style, "just leaked back"),
   watched_row,
   ("[]", open_style, "open gate"),
   ("XX", closed_style, "closed gate"),
@@ -88,8 +94,13 @@ fn pen_letter(letter: u8) -> Char {
 
 fn path_tile(scene: Scene, cell: Cell) -> Tile {
   if scene.striped[cell] {
-    is_leak = scene.last_clear[cell] is some(second) and scene.second - second <= leak_seconds
-    Tile { left: stripe, right: ' ', style: if is_leak { leak_style } else { striped_style } }
+    has_flowed_back =
+      scene.last_clear[cell] is some(second) and scene.second - second <= flowed_back_seconds
+    Tile {
+      left: stripe,
+      right: ' ',
+      style: if has_flowed_back { flowed_back_style } else { striped_style },
+    }
   } else if scene.watched[cell] {
     Tile { left: '·', right: ' ', style: watched_style }
   } else {

@@ -14,5 +14,12 @@ test "stripes that flow back are red for four seconds, and ones that were never 
     scene = scene.next(zoo, scene.closed)
   }
 
-  expect styles == [watched_style, leak_style, leak_style, leak_style, leak_style, striped_style]
+  expect styles == [
+    watched_style,
+    flowed_back_style,
+    flowed_back_style,
+    flowed_back_style,
+    flowed_back_style,
+    striped_style,
+  ]
 }

@@ -7,9 +7,9 @@ import ./sight
 import ./staff { Member }
 import ./zoo { Zoo, is_open }
 
-// She spots nets and ladders over the hedges from this much farther than their owners can see,
+// She spots nets and ladders over the hedges from this many cells farther than their owners see,
 // which is just enough to turn back when they're walking toward each other.
-const head_start = 2
+const spotting_margin = 2
 const clear_sight = 12
 
 const seconds_planned = 40
@@ -36,7 +36,7 @@ pub fn Keeper.new(at: Cell, team_size: Size, seed: Int) -> Keeper {
   Keeper { at, notes: List.filled(team_size, none), hideout: at, seed }
 }
 
-// The distances are written out as NOTES.md has them, so that a slip in a constant is noticed.
+// The distances are written out as NOTES.md has them, so that a wrong constant is noticed.
 spec fn is_spotted(zoo: Zoo, from: Cell, member: Member) -> Bool {
   sight.is_in_view(zoo, from, member.at, 12)
     or sight.is_in_range(from, member.at, if member.role is :patrol { 5 } else { 8 })
@@ -45,7 +45,7 @@ spec fn is_spotted(zoo: Zoo, from: Cell, member: Member) -> Bool {
 pub fn can_spot(zoo: Zoo, from: Cell, member: Member) -> Bool {
   claim result == is_spotted(zoo, from, member)
 
-  sight.is_within(from, member.at, member.role.best_sight + head_start)
+  sight.is_within(from, member.at, member.role.best_sight + spotting_margin)
     or sight.can_see(zoo, from, member.at, clear_sight)
 }
 

@@ -24,7 +24,7 @@ pub type Orders {
   pub readonly stops: List<Stop> = [],
 }
   // A stop goes only when the player takes it back, drops the loop or sends it off.
-  claim every method except [undo_stop, cancel, confirm] {
+  claim every method except [take_back_stop, drop_loop, confirm] {
     @stops.size == old @stops.size and every i, stop in old @stops { @stops[i].cell == stop.cell }
   }
   // A half-drawn loop never passes to somebody else.
@@ -71,9 +71,9 @@ pub fn Orders.select(edit self, member: Size) {
   @selected = member
 }
 
-pub fn Orders.cancel(edit self) { @stops.clear() }
+pub fn Orders.drop_loop(edit self) { @stops.clear() }
 
-pub fn Orders.undo_stop(edit self) { _ = @stops.pop() }
+pub fn Orders.take_back_stop(edit self) { _ = @stops.pop() }
 
 // Lengthens or shortens the wait at the stop under the cursor, as far as its limits.
 pub fn Orders.change_wait(edit self, scene: Scene, seconds: Int) {

@@ -13,8 +13,8 @@ pub type Replay {
   pub readonly outcome: Outcome,
   pub readonly film: Film,
   pub readonly slips: List<Slip>,
-  // This is "the moment". There may be slips and yet no moment.
-  pub readonly worst_slip: Slip?,
+  // The slip at which the sweep let her through. There may be slips and yet no moment.
+  pub readonly moment: Slip?,
   // Its seconds are the drill's, so they're positions in `film`.
   pub readonly playback: Playback,
 }
@@ -24,13 +24,13 @@ pub type Replay {
   claim @slips.is_empty() == not film.got_through(@film)
   claim every slip in @slips { film.is_real(slip, @film) }
   // The moment is the worst of those that can be, and there's none only if none can be.
-  claim if @worst_slip is some(worst) {
-    film.is_worst(worst, @slips.filter(slip => can_be_moment(slip, @film, @outcome)), @film)
+  claim if @moment is some(moment) {
+    film.is_worst(moment, @slips.filter(slip => can_be_moment(slip, @film, @outcome)), @film)
   } else {
     not @slips.any(slip => can_be_moment(slip, @film, @outcome))
   }
   // However it's chosen, the moment is a slip that she really made.
-  claim if @worst_slip is some(worst) { @slips.has(worst) and film.is_real(worst, @film) }
+  claim if @moment is some(moment) { @slips.has(moment) and film.is_real(moment, @film) }
   // Watching it changes only the second that's showing, and whether it's playing.
   claim every method { self == Replay { ..old self, playback: @playback } }
 
@@ -60,7 +60,7 @@ pub fn Replay.of(drill: Drill) -> Replay? {
     outcome,
     film: shots,
     slips,
-    worst_slip: film.worst_slip(shots, lasting),
+    moment: film.worst_slip(shots, lasting),
     playback: Playback.new(at: end, last: end),
   }
 }
@@ -68,18 +68,18 @@ pub fn Replay.of(drill: Drill) -> Replay? {
 // Its marks are the slips. Playing stops by itself at the moment, so that the player can't miss it.
 pub fn Replay.control(edit self, control: Control) {
   claim if control is :advance { @playback.at == old @playback.at + 1 }
-  claim if control is :advance and @worst_slip is some(worst) and @playback.at == worst.second {
+  claim if control is :advance and @moment is some(moment) and @playback.at == moment.second {
     not @playback.is_playing
   }
 
   @playback.apply(control, marks: @slips.map(slip => slip.second))
-  if control is :advance and @playback.at == @worst_slip?.second { @playback.pause() }
+  if control is :advance and @playback.at == @moment?.second { @playback.pause() }
 }
 
-pub fn Replay.seek_worst_slip(edit self) {
-  claim if @worst_slip is some(worst) { @playback.at == worst.second }
+pub fn Replay.seek_moment(edit self) {
+  claim if @moment is some(moment) { @playback.at == moment.second }
 
-  if @worst_slip is some(slip) { @playback.seek(slip.second) }
+  if @moment is some(slip) { @playback.seek(slip.second) }
 }
 
 pub fn Replay.current_slip(self) -> Slip? {

@@ -25,7 +25,7 @@ const legend = [
 
 pub fn handle_keys(edit replay: Replay) {
   if timeline.requested(replay.playback) is some(control) { replay.control(control) }
-  if ui.is_pressed(:char('m')) { replay.seek_worst_slip() }
+  if ui.is_pressed(:char('m')) { replay.seek_moment() }
 }
 
 pub fn draw(edit frame: Frame, replay: Replay) {
@@ -51,7 +51,7 @@ pub fn draw(edit frame: Frame, replay: Replay) {
 // Every slip has a mark, and only the moment's stands out.
 fn draw_timeline(edit frame: Frame, replay: Replay) {
   var marks = replay.slips.map(slip => (slip.second, page.dim))
-  if replay.worst_slip is some(worst) { marks.push((worst.second, alert_style)) }
+  if replay.moment is some(moment) { marks.push((moment.second, alert_style)) }
   timeline.draw_playback(
     edit frame,
     replay.playback,
@@ -100,8 +100,8 @@ fn commentary(replay: Replay) -> Text {
   claim (result == no_slips) == not film.got_through(replay.film)
 
   if replay.current_slip() is some(slip) { return describe(slip, replay) }
-  if replay.worst_slip is some(worst) {
-    return "Your sweep let her through at {page.clock(worst.second)}. Press m to see that moment."
+  if replay.moment is some(moment) {
+    return "Your sweep let her through at {page.clock(moment.second)}. Press m to see that moment."
   }
 
   last = replay.slips.last() else return no_slips
@@ -109,7 +109,7 @@ fn commentary(replay: Replay) -> Text {
 }
 
 fn describe(slip: Slip, replay: Replay) -> Text {
-  lead = if slip == replay.worst_slip { "THE MOMENT:" } else { "A slip:" }
+  lead = if slip == replay.moment { "THE MOMENT:" } else { "A slip:" }
   time = page.clock(slip.held_at)
   match film.cause(slip, replay.film, replay.zoo) {
     :gate_opened => "{lead} she walks through a gate that you had closed until {time}."

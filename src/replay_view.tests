@@ -148,17 +148,17 @@ test "n visits each slip in turn" {
 
 test "playing stops at the moment that she got through, and m goes back to it" {
   var player = after_circling_alpacas()
-  worst = player.replay().worst_slip else panic("she didn't slip")
-  expect player.sees("Your sweep let her through at {page.clock(worst.second)}.")
+  moment = player.replay().moment else panic("she didn't slip")
+  expect player.sees("Your sweep let her through at {page.clock(moment.second)}.")
   player.press(" ")
   player.wait(60s)
-  expect player.replay().playback.at == worst.second and player.sees("THE MOMENT: she steps onto")
+  expect player.replay().playback.at == moment.second and player.sees("THE MOMENT: she steps onto")
 
   player.press(" ")
   player.wait(60s)
   expect player.sees("Replay 8:00") and not player.replay().playback.is_playing
   player.press("m")
-  expect player.replay().playback.at == worst.second
+  expect player.replay().playback.at == moment.second
 }
 
 test "a gate that was opened again gets the blame" {
@@ -168,7 +168,7 @@ test "a gate that was opened again gets the blame" {
   _ = drill.toggle_gate(15)
 
   var replay = replay_at_end(drill)
-  replay.seek_worst_slip()
+  replay.seek_moment()
   expect replay.film[replay.playback.at].keeper_at == 15
   expect commentary(replay)
     == "THE MOMENT: she walks through a gate that you had closed until 0:05."

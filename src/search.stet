@@ -18,8 +18,8 @@ pub type Action =
   | run_cursor(across: Int, down: Int)
   | select(member: Size)
   | confirm
-  | undo_stop
-  | cancel
+  | take_back_stop
+  | drop_loop
   | change_wait(seconds: Int)
   | undo_order
   | use_gate
@@ -55,8 +55,8 @@ fn Search.carry_out(edit self, action: Action) {
     :run_cursor(across, down) => @orders.run_cursor(@drill.zoo, across, down)
     :select(member) => @orders.select(member)
     :confirm => @orders.confirm(edit @drill)
-    :undo_stop => @orders.undo_stop()
-    :cancel => @orders.cancel()
+    :take_back_stop => @orders.take_back_stop()
+    :drop_loop => @orders.drop_loop()
     :change_wait(seconds) => @orders.change_wait(@drill.scene, seconds)
     :undo_order => @orders.undo_order(edit @drill)
     :use_gate => @orders.use_gate(edit @drill)

@@ -45,8 +45,8 @@ fn pressed_action(search: Search) -> Action? {
 
   if ui.is_pressed(:tab) { return :select((search.orders.selected + 1) % team_size) }
   if ui.is_pressed(:enter) { return :confirm }
-  if ui.is_pressed(:backspace) or ui.is_pressed(:char('h'), mods: :ctrl) { return :undo_stop }
-  if ui.is_pressed(:escape) { return :cancel }
+  if ui.is_pressed(:backspace) or ui.is_pressed(:char('h'), mods: :ctrl) { return :take_back_stop }
+  if ui.is_pressed(:escape) { return :drop_loop }
   if ui.is_pressed(:char('u')) { return :undo_order }
   if ui.is_pressed(:char('g')) { return :use_gate }
   if ui.is_pressed(:char('+')) or ui.is_pressed(:char('=')) { return :change_wait(1) }

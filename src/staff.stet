@@ -134,7 +134,7 @@ pub fn Member.sight(self) -> Int {
 }
 
 pub fn Member.sees(self, zoo: Zoo, cell: Cell) -> Bool {
-  // The distances are written out as README.md has them, so that a slip in a constant is noticed.
+  // The distances are written out as README.md has them, so that a wrong constant is noticed.
   claim result == sight.is_in_view(
     zoo,
     @at,
