@@ -1,6 +1,6 @@
 // What will happen if the player sends off any half-drawn loop, gives no other order, and she stays
 // hidden. It's worked out from scenes alone, so the keeper isn't in it.
-import ./drill { Drill, look_alike }
+import ./drill { Drill, same_but_for_keeper }
 import ./grid { Cell, cell_count }
 import ./orders { Orders }
 import ./playback { Control, Playback }
@@ -144,7 +144,7 @@ pub fn LookAhead.pause(edit self) { @playback.pause() }
 
 // The page is drawn from a LookAhead alone, so it's the same wherever she is.
 pub proof fn look_hides_her(a: Drill, b: Drill, orders: Orders) {
-  require look_alike(a, b)
+  require same_but_for_keeper(a, b)
 
   claim if LookAhead.of(a, orders) returns for_a and LookAhead.of(b, orders) returns for_b {
     for_a == for_b

@@ -1,5 +1,5 @@
 // A drill as it's played, with the player's orders and the pace of the clock.
-import ./drill { Drill, look_alike }
+import ./drill { Drill, same_but_for_keeper }
 import ./levels { Level }
 import ./orders { Orders, Refusal }
 
@@ -80,8 +80,8 @@ pub fn Search.beat(self) -> Duration {
 pub fn Search.advance(edit self) { @drill.advance() }
 
 // Whether two searches have gone the same way so far, apart from where she is and what she knows.
-pub spec fn Search.looks_like(self, other: Search) -> Bool {
-  look_alike(@drill, other.drill)
+pub spec fn Search.same_but_for_keeper(self, other: Search) -> Bool {
+  same_but_for_keeper(@drill, other.drill)
     and @orders == other.orders
     and @refusal == other.refusal
     and @is_paused == other.is_paused
@@ -91,11 +91,11 @@ pub spec fn Search.looks_like(self, other: Search) -> Bool {
 // Nothing calls this. It's here for its claim: a key has the same effect, and the same refusal,
 // wherever she is, unless it runs the second in which she's found.
 pub fn key_hides_her(edit a: Search, edit b: Search, action: Action) -> ProofOnly<Bool> {
-  proved require a.looks_like(b)
+  proved require a.same_but_for_keeper(b)
   claim result by { cases action }
 
   a.handle_key(action)
   b.handle_key(action)
   spec is_found = a.drill.outcome == :found or b.drill.outcome == :found
-  proof_only(a.looks_like(b) or (action is :step and is_found))
+  proof_only(a.same_but_for_keeper(b) or (action is :step and is_found))
 }

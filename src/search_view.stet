@@ -147,7 +147,7 @@ fn hint(orders: Orders, scene: Scene) -> List<Text> {
 // Nothing calls this. It's here for its claim: every character and color of the page is the same
 // wherever she is.
 pub fn page_hides_her(blank: Frame, a: Search, b: Search) -> ProofOnly<Bool> {
-  proved require a.looks_like(b)
+  proved require a.same_but_for_keeper(b)
   claim result
 
   var page_a = copy blank, page_b = copy blank
