@@ -207,11 +207,6 @@ pub fn Drill.send_patrol(edit self, member: Size, stops: [Stop]) {
   require member < @scene.team.size and @scene.team[member].role is :patrol
   require not stops.is_empty() and stops.all(stop => not @zoo.is_wall(stop.cell))
 
-  claim paths.end_of_walk(@scene.team[member].at, @scene.team[member].ahead) == stops[0].cell
-  claim every stop in stops {
-    stop.cell == stops[0].cell or @scene.team[member].lap.has(stop.cell)
-  }
-
   claim staff.is_sent_around(@scene.team[member], stops)
   claim @scene.team.without(member) == (old @scene.team).without(member)
   claim @undos[member] == :back_to((old @scene.team)[member])

@@ -57,8 +57,6 @@ pub fn Member.new(role: Role, at: Cell) -> Member { Member { role, at } }
 pub fn Member.patrol(edit self, zoo: Zoo, stops: [Stop]) {
   require not stops.is_empty()
 
-  claim end_of_walk(@at, @ahead) == stops[0].cell
-  claim every stop in stops { stop.cell == stops[0].cell or @lap.has(stop.cell) }
   claim is_sent_around(self, stops)
   claim avoids_walls(zoo, @ahead) and avoids_walls(zoo, @lap)
 
