@@ -1,8 +1,8 @@
-import ./helpers { stops_at }
+import ./helpers { corridor_zoo, stops_at }
 import ./staff { Member }
 
 test "stripes that flow back are red for four seconds, and ones that were never cleared aren't" {
-  zoo = Zoo.new("@@" + "  ".repeat(19))
+  zoo = corridor_zoo()
   var member = Member.new(:patrol, 5)
   member.patrol(zoo, stops_at([19]))
 

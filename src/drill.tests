@@ -1,31 +1,23 @@
 import ./grid { column_of, row_of }
-import ./helpers { stops_at }
-
-fn corridor(drawing: Str, seconds: Size = 60) -> Drill {
-  Drill.new(Level { name: "Test", patrols: 1, lookouts: 0, padlocks: 1, seconds, drawing }, 0)
-}
-
-fn Drill.run_to_end(edit self) {
-  while @outcome is none { @advance() }
-}
+import ./helpers { corridor, drill_in, run_to_end, stops_at }
 
 test "a patrol that walks down a dead end clears every stripe and finds her" {
-  var drill = corridor("@@" + "  ".repeat(19))
+  var drill = drill_in(corridor())
   drill.send_patrol(0, stops_at([19, 0]))
-  drill.run_to_end()
+  run_to_end(edit drill)
   expect drill.outcome == :found and drill.scene.striped_count() == 0 and drill.scene.second == 16
 }
 
 test "if nobody looks, time runs out, and then nothing moves" {
-  var drill = corridor("@@" + "  ".repeat(19), seconds: 5)
-  drill.run_to_end()
+  var drill = drill_in(corridor(), seconds: 5)
+  run_to_end(edit drill)
   drill.advance()
   drill.call_off()
   expect drill.outcome == :out_of_time and drill.scene.second == 5
 }
 
 test "a gate swings at the next second, and there are only so many padlocks" {
-  var drill = corridor("@@          []  []  ")
+  var drill = drill_in("@@          []  []  ")
   expect drill.toggle_gate(6) and not drill.toggle_gate(8) and not drill.scene.closed[6]
   drill.advance()
   expect drill.scene.closed[6] and not drill.scene.striped[6] and drill.scene.striped[8]
@@ -33,7 +25,7 @@ test "a gate swings at the next second, and there are only so many padlocks" {
 }
 
 test "the film is released when the drill is over, and has her place in each second" {
-  var drill = corridor("@@" + "  ".repeat(19))
+  var drill = drill_in(corridor())
   var path: List<Cell> = [drill.keeper.at]
   drill.send_patrol(0, stops_at([19, 0]))
   while drill.released_film() is none {

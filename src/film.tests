@@ -1,13 +1,12 @@
+import ./helpers { corridor_zoo }
 import ./staff { Member }
-
-fn corridor() -> Zoo { Zoo.new("@@" + "  ".repeat(19)) }
 
 // Each line is a second along a corridor: Z is the keeper, / is striped, a dot is watched, X is a
 // closed gate, and ! is the keeper being seen.
 fn film_of(lines: [Str]) -> Film {
   var film = Film()
   for line in lines {
-    var scene = Scene.new(corridor(), [Member.new(:patrol, 19), Member.new(:patrol, 6)])
+    var scene = Scene.new(corridor_zoo(), [Member.new(:patrol, 19), Member.new(:patrol, 6)])
     for cell in 0..20 {
       scene.striped[cell] = line.get(cell) is some('Z' | '/')
       scene.watched[cell] = line.get(cell) is some('.' | '!')
@@ -51,6 +50,6 @@ test "the worst slip is the one with the fewest stripes, and the later of equals
 
 test "a slip is put down to a gate, or to somebody who looked away" {
   slip = Slip { second: 1, held_at: 0 }
-  expect cause(slip, film_of(["//ZX", "///Z"]), corridor()) == :gate_opened
-  expect cause(slip, film_of(["//Z.", "///Z"]), corridor()) == :looked_away(1)
+  expect cause(slip, film_of(["//ZX", "///Z"]), corridor_zoo()) == :gate_opened
+  expect cause(slip, film_of(["//Z.", "///Z"]), corridor_zoo()) == :looked_away(1)
 }

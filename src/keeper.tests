@@ -1,5 +1,5 @@
 import ./grid { cell_at }
-import ./helpers { stops_at }
+import ./helpers { corridor_zoo, stops_at }
 
 const no_gates: Layer = [false; cell_count]
 
@@ -46,7 +46,7 @@ test "one patrol never catches her on a ring" {
 }
 
 test "in a dead end, she backs away for as long as she can" {
-  zoo = Zoo.new("@@" + "  ".repeat(19))
+  zoo = corridor_zoo()
   expect seconds_unseen(zoo, Keeper.new(8, 1, each(0..4)), patrolling(zoo, [0, 19])) == 15
 }
 

@@ -1,15 +1,12 @@
 import ./drill { Drill }
 import ./grid { cell_at }
-import ./helpers { stops_at }
-import ./levels { Level }
+import ./helpers { corridor, drill_in, run_to_end, stops_at }
 import ./player { Player, after_sweep, home }
 
-fn corridor(drawing: Str) -> Drill {
-  Drill.new(Level { name: "Test", patrols: 1, lookouts: 0, padlocks: 1, seconds: 200, drawing }, 0)
-}
+const gate_at_15 = corridor(15) + "[]" + "  ".repeat(12)
 
 fn replay_at_end(take drill: Drill) -> Replay {
-  while drill.outcome is none { drill.advance() }
+  run_to_end(edit drill)
   Replay.of(drill) else panic("it's over")
 }
 
@@ -31,7 +28,7 @@ test "calling it off reveals her, and r starts another drill" {
 }
 
 test "finding her with no stripes left is a clean sweep" {
-  var drill = corridor("@@" + "  ".repeat(19))
+  var drill = drill_in(corridor())
   drill.send_patrol(0, stops_at([19]))
   replay = replay_at_end(drill)
   expect verdict(replay) == "A CLEAN SWEEP! You found her at 0:16, with nowhere left to hide."
@@ -90,7 +87,7 @@ test "the replay says whom she had spotted by the second that's showing" {
 }
 
 test "a gate that she slipped through is shown closed when it's closed again" {
-  var drill = corridor("@@" + "  ".repeat(14) + "[]" + "  ".repeat(12))
+  var drill = drill_in(gate_at_15, seconds: 200)
   for seconds in [5, 190, 5] {
     _ = drill.toggle_gate(15)
     for _ in 0..seconds { drill.advance() }
@@ -125,7 +122,7 @@ test "the replay's chart has a ! for each slip, and its commentary names who loo
 }
 
 test "the mark under the chart is at a bar for the second that's showing" {
-  var drill = corridor("@@" + "  ".repeat(19))
+  var drill = drill_in(corridor())
   drill.send_patrol(0, stops_at([19]))
   var replay = replay_at_end(drill), frame = Frame.new((80, 24))
   replay.control(:seek(14))
@@ -162,7 +159,7 @@ test "playing stops at the moment that she got through, and m goes back to it" {
 }
 
 test "a gate that was opened again gets the blame" {
-  var drill = corridor("@@" + "  ".repeat(14) + "[]" + "  ".repeat(12))
+  var drill = drill_in(gate_at_15, seconds: 200)
   _ = drill.toggle_gate(15)
   for _ in 0..5 { drill.advance() }
   _ = drill.toggle_gate(15)
