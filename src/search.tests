@@ -37,6 +37,31 @@ test "following the first zoo's tip finds her, wherever she hides" {
   expect player.sees("FOUND HER at")
 }
 
+test "the first drill in README.md goes as it says" {
+  var player = Player.at_menu(seed: 1)
+  player.press("\r")
+  expect player.sees("Petting Corner") and player.sees("Striped cells: 99")
+  for keys in [
+    "KKKKgjHJHgLLLg",
+    "LJHHH\rkKk\rLKL\r",
+    "++++++++++",
+    "JJHJHl\r\r",
+    "2jjjLLL\rHKHl\rLllK\r",
+    "HHK\rJJLJLh\r\r",
+    "p",
+  ] {
+    player.press(keys)
+  }
+
+  expect player.message()[0] == "Clean at 0:59"
+  player.press("p ")
+  player.wait(18s)
+  expect player.message() == [
+    "FOUND HER at 0:44, with 21 cells still striped.",
+    "She slipped onto searched ground at 0:36, but you found her soon after.",
+  ]
+}
+
 test "a refusal goes at the next key that has a job in the drill" {
   var player = Player(1)
   player.press("u")
